@@ -1,0 +1,114 @@
+// One bat, and the only two things that can make it swerve.
+import ./sight { Sight }
+import ./stream { Course }
+import ./world { Point }
+
+pub const neighbor_range = 40.0
+pub const swerve_ticks = 150
+const widest_swerve = 115.0
+
+// A pup's wings are too weak to get it out of a snake's way.
+const pup_agility = 0.12
+
+// An alarm loses this much of its strength each time that it's passed on.
+const fade_per_bat = 18
+
+pub type Strength = Int where 1 <= it <= 100
+
+pub table Direction | sign: F64 {
+  up                | -1.0
+  down              | 1.0
+}
+
+// A lunging snake. Bats see its head, and flee from the spot that it's lunging at.
+pub data Danger { head: Point, target: Point }
+
+pub data Alarm { direction: Direction, strength: Strength, ticks: Int = 0 }
+
+// A bat that has just been startled, as its neighbors hear it.
+pub data Cry { position: Point, alarm: Alarm }
+
+pub data Bat { course: Course, is_pup: Bool = false, alarm: Alarm? = none }
+
+pub fn Bat.is_startled(self) -> Bool { @alarm is not none }
+
+pub fn Bat.position(self) -> Point {
+  // Nothing but an alarm takes a bat off its course.
+  claim if @alarm is none { identical(result, @course.position()) }
+
+  on_course = @course.position()
+  alarm = @alarm else return on_course
+  agility = if @is_pup { pup_agility } else { 1.0 }
+  Point { x: on_course.x, y: on_course.y + alarm.swerve() * agility }
+}
+
+// A swerve starts sharply, is widest a third of the way through, and eases back onto the course.
+fn Alarm.swerve(self) -> F64 {
+  part = F64(@ticks) / F64(swerve_ticks)
+  shape = 6.75 * part * (1.0 - part) * (1.0 - part)
+  @direction.sign * widest_swerve * F64(@strength) / 100.0 * shape
+}
+
+// A bat cries out a moment after it's startled, so an alarm travels as a wave.
+pub fn Bat.cry(self) -> Cry? {
+  claim if result is some(cry) { @alarm == cry.alarm and identical(cry.position, @position()) }
+
+  alarm = try @alarm
+  if 4 <= alarm.ticks < 12 { Cry { position: @position(), alarm } } else { none }
+}
+
+// How a bat at `eye` takes a danger, if it can see it.
+pub fn Danger.alarm_at(self, eye: Point, sight: Sight) -> Alarm? {
+  if not sight.reaches(eye, @head) { return none }
+  direction = if eye.y < @target.y { Direction.up } else { Direction.down }
+  strength = (100.0 - (@target.x - eye.x).abs() / 6.0).to_int_clamped(50, 100)
+  Alarm { direction, strength }
+}
+
+// A neighbor swerves the same way, but less far, so every alarm dies out.
+fn Cry.alarm_at(self, ear: Point) -> Alarm? {
+  claim if result is some(heard) {
+    heard.direction == @alarm.direction and heard.strength < @alarm.strength
+  }
+
+  is_near = ear.distance_to(@position) <= neighbor_range
+  if not is_near or @alarm.strength <= 2 * fade_per_bat { return none }
+  Alarm { direction: @alarm.direction, strength: @alarm.strength - fade_per_bat }
+}
+
+fn first_alarm(here: Point, sight: Sight, dangers: [Danger], cries: [Cry]) -> Alarm? {
+  for danger in dangers {
+    if danger.alarm_at(here, sight) is some(alarm) { return alarm }
+  }
+
+  for cry in cries {
+    if cry.alarm_at(here) is some(alarm) { return alarm }
+  }
+
+  none
+}
+
+// This bat, one tick later.
+pub fn Bat.flown(self, sight: Sight, dangers: [Danger], cries: [Cry]) -> Bat {
+  spec sees_danger = any danger in dangers { sight.reaches(@position(), danger.head) }
+  spec hears_cry = any cry in cries { @position().distance_to(cry.position) <= neighbor_range }
+  claim if result.is_startled() { @is_startled() or sees_danger or hears_cry }
+  claim if sees_danger and not @is_startled() { result.is_startled() }
+
+  // A bat can't dodge twice: once it has begun a swerve, it has to see that one through.
+  claim if @alarm is some(before) and result.alarm is some(after) {
+    after.direction == before.direction
+      and after.strength == before.strength
+      and after.ticks == before.ticks + 1
+  }
+
+  claim identical(result.course, @course.advanced())
+
+  alarm: Alarm? = match @alarm {
+    none => first_alarm(@position(), sight, dangers, cries)
+    some(begun) if begun.ticks < swerve_ticks => Alarm { ..begun, ticks: begun.ticks + 1 }
+    some(_) => none
+  }
+
+  Bat { ..self, course: @course.advanced(), alarm }
+}
