@@ -1,0 +1,74 @@
+// One snake, which waits, lunges, and then either swallows or climbs back up.
+import ./bat { Danger }
+import ./world { Point, ease }
+
+pub const lunge_ticks = 14
+pub const lunge_length = 105.0
+pub const bite_radius = 27.0
+
+pub type Species = jade | coral | indigo | orchid | ivory
+
+// Where a snake hangs. It always lunges straight down, and its jaws close at `target`.
+pub data Perch { species: Species, target: Point }
+
+pub type Stage = ready | lunging | climbing | fed
+
+// `ticks` is how long the snake has been at its stage.
+pub data Snake { perch: Perch, stage: Stage = :ready, ticks: Int = 0, misses: Int = 0 }
+
+pub fn Snake.is_fed(self) -> Bool { @stage == :fed }
+
+pub fn Snake.is_biting(self) -> Bool { @stage == :lunging and @ticks >= lunge_ticks }
+
+// Each miss tires a snake, so that striking wildly costs more time than waiting does.
+pub fn Snake.climb_ticks(self) -> Int {
+  claim result >= 90
+
+  90 + 30 * (@misses - 1).clamp(0, 6)
+}
+
+// This snake, one tick later. `has_caught` says how its bite went, if it's biting.
+pub fn Snake.advanced(self, has_caught: Bool) -> Snake {
+  claim result.is_fed() == (@is_fed() or (@is_biting() and has_caught))
+
+  // A snake that has struck isn't ready again until it has climbed for a second and a half.
+  claim if result.stage == :ready {
+    @stage == :ready or (@stage == :climbing and @ticks + 1 >= 90)
+  }
+
+  // A lunge ends with its one bite, and never starts by itself.
+  claim if result.stage == :lunging { @stage == :lunging and not @is_biting() }
+  claim result.ticks == (if result.stage == @stage { @ticks + 1 } else { 0 })
+
+  if @is_biting() and has_caught {
+    Snake { ..self, stage: :fed, ticks: 0 }
+  } else if @is_biting() {
+    Snake { ..self, stage: :climbing, ticks: 0, misses: @misses + 1 }
+  } else if @stage == :climbing and @ticks + 1 >= @climb_ticks() {
+    Snake { ..self, stage: :ready, ticks: 0 }
+  } else {
+    Snake { ..self, ticks: @ticks + 1 }
+  }
+}
+
+// How far the snake is stretched, from 0 at rest to 1 at its target. A fed one draws up past 0.
+pub fn Snake.stretch(self) -> F64 {
+  ticks = F64(@ticks)
+  match @stage {
+    :ready => 0.0
+    :lunging => 1.0 - (1.0 - ticks / F64(lunge_ticks)).powi(2)
+    :climbing => 1.0 - ease(ticks, 0.0, F64(@climb_ticks()))
+    :fed => 1.0 - 1.15 * ease(ticks, 10.0, 130.0)
+  }
+}
+
+pub fn Snake.head(self) -> Point {
+  @perch.target - Point { x: 0.0, y: lunge_length * (1.0 - @stretch()) }
+}
+
+// A snake that's hanging still, or climbing slowly, looks like a vine.
+pub fn Snake.danger(self) -> Danger? {
+  claim (result is not none) == (@stage == :lunging)
+
+  if @stage == :lunging { Danger { head: @head(), target: @perch.target } } else { none }
+}
