@@ -1,0 +1,109 @@
+// One evening's hunt: a row of snakes taking turns at a colony.
+import ./colony { Colony }
+import ./sight { Sight }
+import ./snake { Perch, Snake, bite_radius }
+import ./stream { Stream, bats_per_second }
+import ./world { ticks_per_second }
+
+pub data Cave {
+  perches: List<Perch>,
+  bats: Size,
+  stream: Stream = Stream {},
+  sight: Sight = Sight {},
+}
+
+// `to_spare` is how many bats were still inside when the last snake was fed.
+pub type Outcome = won(to_spare: Int) | lost
+
+pub type Hunt {
+  pub readonly cave: Cave,
+  pub readonly colony: Colony,
+  pub readonly snakes: List<Snake>,
+  pub readonly ticks: Int = 0,
+  pub readonly strikes: Int = 0,
+  pub readonly outcome: Outcome? = none,
+  last_striker: Int = -1,
+}
+  claim @colony.size == @cave.bats
+  // Every bat that's caught has fed one snake.
+  claim @colony.caught == @snakes.count(snake => snake.is_fed())
+  // A strike catches at most one bat, and none until its lunge is over.
+  claim @colony.caught + @snakes.count(snake => snake.stage == :lunging) <= @strikes
+  claim if @outcome is some(:won(_)) { @colony.caught == @snakes.size }
+  claim if @outcome is some(:lost) { @colony.is_gone() and @colony.caught < @snakes.size }
+
+pub fn Hunt.new(cave: Cave) -> Hunt {
+  Hunt { cave, colony: Colony(cave.bats), snakes: cave.perches.map(perch => Snake { perch }) }
+}
+
+// How many places along the row, going round at its end, a snake is from the last one to strike.
+spec fn Hunt.places_to(self, index: Int) -> Int {
+  if index > @last_striker { index - @last_striker } else { index - @last_striker + @snakes.size }
+}
+
+// The place of the snake whose turn it is.
+pub fn Hunt.next_in_line(self) -> Int? {
+  claim (result is none) == (every snake in @snakes { snake.is_fed() })
+  claim if result is some(next) { 0 <= next < @snakes.size and not @snakes[next].is_fed() }
+
+  // No hungry snake is passed over.
+  claim if result is some(next) {
+    every i, snake in @snakes { snake.is_fed() or @places_to(next) <= @places_to(i) }
+  }
+
+  for i, snake in @snakes {
+    if i > @last_striker and not snake.is_fed() { return i }
+  }
+
+  @snakes.find_where(snake => not snake.is_fed())
+}
+
+pub fn Hunt.next_snake(self) -> Snake? { @snakes[try @next_in_line()] }
+
+// The one button. It returns false if the next snake isn't ready, or the hunt is over.
+pub fn Hunt.strike(edit self) -> Bool {
+  spec next = old @next_in_line()
+  claim result == (old @outcome is none and next is some(i) and (old @snakes)[i].stage == :ready)
+  claim if not result { identical(self, old self) }
+  claim if result and next is some(i) { @snakes[i].stage == :lunging and @last_striker == i }
+  claim every i, snake in old @snakes { next == i or identical(@snakes[i], snake) }
+
+  index = @next_in_line() else return false
+  if @outcome is not none or @snakes[index].stage != :ready { return false }
+  @snakes[index] = Snake { ..@snakes[index], stage: :lunging, ticks: 0 }
+  @last_striker = index
+  @strikes += 1
+  true
+}
+
+// Moves everything on by a tick. The bats keep flying once the hunt has been decided.
+pub fn Hunt.advance(edit self) {
+  claim if old @outcome is not none { @outcome == old @outcome }
+  claim if @colony.is_gone() or @colony.caught == @snakes.size { @outcome is not none }
+  claim every i, snake in old @snakes {
+    if snake.is_fed() { @snakes[i].is_fed() }
+  }
+
+  @ticks += 1
+  @move_bats()
+  for i in 0..@snakes.size { @move_snake(i) }
+  if @outcome is not none { return }
+  if @colony.caught == @snakes.size {
+    @outcome = :won(@colony.inside)
+  } else if @colony.is_gone() {
+    @outcome = :lost
+  }
+}
+
+fn Hunt.move_bats(edit self) {
+  released = @colony.size - @colony.inside
+  if released * ticks_per_second < @ticks * bats_per_second { @colony.release(@cave.stream) }
+  @colony.fly(@cave.sight, @snakes.filter_map(snake => snake.danger()))
+  @colony.see_off()
+}
+
+fn Hunt.move_snake(edit self, index: Int) {
+  snake = @snakes[index]
+  has_caught = snake.is_biting() and @colony.catch_nearest(snake.perch.target, bite_radius)
+  @snakes[index] = snake.advanced(has_caught)
+}

@@ -1,0 +1,80 @@
+import ./world { Point }
+
+fn cave_with(targets: [(F64, F64)], level: F64 = 330.0, waterfall: F64? = none) -> Cave {
+  Cave {
+    perches: targets.map(((x, y)) => Perch { species: :jade, target: Point { x, y } }),
+    bats: 35,
+    stream: Stream { level, sway: 0.0, thickness: 10.0 },
+    sight: Sight { waterfall },
+  }
+}
+
+fn Hunt.wait(edit self, ticks: Int) {
+  for _ in 0..ticks { @advance() }
+}
+
+// The first snake strikes into the middle of the colony, and the second follows a second later.
+fn feint_and_strike(level: F64) -> Hunt {
+  var hunt = Hunt(cave_with([(400.0, 350.0), (570.0, 235.0)], level: level))
+  hunt.wait(170)
+  expect hunt.strike()
+  hunt.wait(55)
+  expect hunt.strike()
+  hunt.wait(20)
+  hunt
+}
+
+test "a miss below the stream folds it up into the next snake's reach" {
+  expect feint_and_strike(335.0).snakes.map(snake => snake.is_fed()) == [false, true]
+}
+
+test "a miss above the stream bends it away from the next snake" {
+  expect feint_and_strike(365.0).colony.caught == 0
+}
+
+test "with no feint, the same strike falls short" {
+  var hunt = Hunt(cave_with([(570.0, 235.0)], level: 335.0))
+  hunt.wait(225)
+  expect hunt.strike()
+  hunt.wait(20)
+  expect hunt.colony.caught == 0
+}
+
+test "calm bats dodge a strike, unless a waterfall hides it" {
+  is_hidden = each(false, true)
+  var hunt = Hunt(cave_with([(400.0, 330.0)], waterfall: if is_hidden { 385.0 } else { none }))
+  hunt.wait(170)
+  expect hunt.strike()
+  hunt.wait(20)
+  expect hunt.outcome == (if is_hidden { some(Outcome.won(0)) } else { none })
+}
+
+test "snakes strike in turn, and the row waits for one that's still climbing" {
+  var hunt = Hunt(cave_with([(700.0, 100.0), (800.0, 100.0), (900.0, 100.0)]))
+  for turn in 0..3 { expect hunt.next_in_line() == turn and hunt.strike() }
+  hunt.wait(104)
+  expect hunt.next_in_line() == 0 and not hunt.strike()
+  hunt.wait(1)
+  expect hunt.strike() and hunt.strikes == 4
+}
+
+test "a fed snake leaves the rotation" {
+  var hunt = feint_and_strike(335.0)
+  hunt.wait(60)
+  expect hunt.next_in_line() == 0 and hunt.strike()
+  expect hunt.next_in_line() == 0
+}
+
+test "the hunt is lost only when the last bat has flown" {
+  var hunt = Hunt(cave_with([(400.0, 330.0)]))
+  hunt.wait(200)
+  expect hunt.colony.inside == 0 and hunt.outcome is none
+  hunt.wait(400)
+  expect hunt.outcome == :lost and not hunt.strike()
+}
+
+test "24 bats leave the cave each second" {
+  var hunt = Hunt(cave_with([(400.0, 330.0)]))
+  hunt.wait(60)
+  expect hunt.colony.flying.size == 24 and hunt.colony.inside == 11
+}
