@@ -1,0 +1,61 @@
+import ./forecast
+import ./hunt { Hunt }
+import ./instinct
+
+test "every night can be won at its par" {
+  night = all[each(0..all.size)]
+  var hunt = Hunt(night.cave)
+  while hunt.outcome is none {
+    is_looking = hunt.ticks % 6 == 0
+    if is_looking and instinct.wants_to_strike(hunt, forecast.of(hunt)) { _ = hunt.strike() }
+    hunt.advance()
+  }
+
+  expect hunt.outcome is some(:won(to_spare)) and to_spare >= night.par
+}
+
+fn is_won_by_hammering(night: Night, ticks_per_press: Int) -> Bool {
+  var hunt = Hunt(night.cave)
+  while hunt.outcome is none {
+    if hunt.ticks % ticks_per_press == 0 { _ = hunt.strike() }
+    hunt.advance()
+  }
+
+  hunt.outcome != :lost
+}
+
+// A blind strike can land on a passing pup, so luck can't be ruled out altogether.
+test "hammering the button wins fewer than one hunt in six" {
+  rhythms = [1, 6, 8, 10, 12, 15, 20]
+  wins = all.sum(night => rhythms.count(ticks => is_won_by_hammering(night, ticks)))
+  expect wins * 6 < all.size * rhythms.size
+}
+
+fn first_night_at(ticks: Int) -> Hunt {
+  var hunt = Hunt(all[0].cave)
+  for _ in 0..ticks { hunt.advance() }
+  hunt
+}
+
+// The stream takes 2.8 seconds to reach Jade. It arrives low, and is highest 2.5 seconds later.
+test "the forecast follows the stream as it swings past the first snake" {
+  expect forecast.of(first_night_at(30)) == forecast.Forecast {}
+  expect forecast.of(first_night_at(320)) == forecast.Forecast { bend: :up }
+  expect forecast.of(first_night_at(455)) == forecast.Forecast { bend: :down }
+}
+
+test "a catch is forecast exactly when a strike would make one" {
+  var hunt = first_night_at(300), catches = 0
+  expect hunt.strike()
+  for _ in 0..180 {
+    var trial = copy hunt
+    expect trial.strike()
+    for _ in 0..30 { trial.advance() }
+    expect forecast.of(hunt).catches == trial.snakes[1].is_fed()
+    catches += trial.colony.caught
+    hunt.advance()
+  }
+
+  // The first night's fold has to last long enough for a beginner to hit it.
+  expect 45 <= catches < 120
+}

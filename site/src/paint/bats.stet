@@ -1,0 +1,56 @@
+// The bats. A calm one is a silhouette, a startled one is gold, and a pup is small and pale.
+import browser
+import ../bat { Bat }
+import ../world { Point, mix }
+import ./brush { Pen, glow, rgb }
+
+const gold = rgb(255, 206, 74)
+const frost = rgb(226, 248, 255)
+
+pub fn draw(pen: Pen, bats: [Bat]) {
+  for bat in bats {
+    if bat.is_pup { continue }
+    pen.fill_style = if bat.is_startled() { gold.css() } else { "#150e22" }
+    draw_bat(pen, bat, 0.95 + 0.15 * bat.course.flutter_phase.sin())
+  }
+
+  // Pups go on top, so that the crowd never hides one.
+  for bat in bats {
+    if not bat.is_pup { continue }
+    glow(pen, bat.position(), 24.0, frost, 0.45)
+    pen.fill_style = frost.css()
+    draw_bat(pen, bat, 0.8)
+  }
+}
+
+fn draw_bat(pen: Pen, bat: Bat, size: F64) {
+  here = bat.position()
+  pen.save()
+  pen.translate(here.x, here.y)
+  pen.rotate(bank(bat))
+  pen.scale(size, size)
+  draw_silhouette(pen, (bat.course.x / 6.0 + 5.0 * bat.course.flutter_phase).sin())
+  pen.restore()
+}
+
+// A bat leans into its flight, and tips over as it starts a swerve.
+fn bank(bat: Bat) -> F64 {
+  alarm = bat.alarm else return 0.25
+  mix(0.25 + 0.8 * alarm.direction.sign, 0.25, min(F64(alarm.ticks) / 50.0, 1.0))
+}
+
+// `flap` is -1 with the wings up, and 1 with them down.
+fn draw_silhouette(pen: Pen, flap: F64) {
+  tip = Point { x: 13.0 - 2.5 * flap.abs(), y: 8.0 * flap - 1.0 }
+  pen.begin_path()
+  for side in [-1.0, 1.0] {
+    pen.move_to(0, -3.5)
+    pen.line_to(1.9 * side, -6)
+    pen.line_to(2.2 * side, -2)
+    pen.quadratic_curve_to(7.0 * side, 0.6 * tip.y - 6.0, tip.x * side, tip.y)
+    pen.quadratic_curve_to(9.0 * side, 0.7 * tip.y, 7.0 * side, 0.55 * tip.y + 3.5)
+    pen.quadratic_curve_to(3.5 * side, 0.25 * tip.y + 1.5, 0, 6)
+  }
+
+  pen.fill()
+}
