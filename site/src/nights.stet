@@ -15,6 +15,8 @@ pub data Night {
   is_coached: Bool = false,
 }
 
+pub type NightIndex = Int where 0 <= it < all.size
+
 fn perch(species: Species, x: F64, y: F64) -> Perch { Perch { species, target: Point { x, y } } }
 
 pub const all: List<Night> = [

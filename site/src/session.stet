@@ -1,0 +1,108 @@
+// A night as a person meets it: watched first, then played, in real time and with one button.
+import ./forecast { Forecast }
+import ./hunt { Hunt }
+import ./instinct
+import ./nights { Night, NightIndex }
+import ./world { ticks_per_second }
+
+// A hunt begins with the first bats already on their way to the snakes.
+const head_start_ticks = 75
+
+// The button is dead for this long after a hunt, so that a late press can't skip the result.
+const result_ticks = 60
+const replay_ticks = 210
+
+// A long gap between frames counts as a short one, so that a stall doesn't cost a chance.
+const longest_frame_seconds = 0.1
+
+pub type Phase = watching | playing | paused | finished
+
+pub type Session {
+  pub readonly index: NightIndex,
+  pub readonly phase: Phase,
+  pub readonly hunt: Hunt,
+  pub readonly outlook: Forecast = Forecast {},
+  ticks_owed: F64 = 0.0,
+  ticks_since_outcome: Int = 0,
+}
+
+pub fn watch(index: NightIndex) -> Session { begin(index, :watching) }
+
+pub fn play(index: NightIndex) -> Session { begin(index, :playing) }
+
+fn begin(index: NightIndex, phase: Phase) -> Session {
+  var hunt = Hunt(nights.all[index].cave)
+  for _ in 0..head_start_ticks { hunt.advance() }
+  Session { index, phase, hunt }
+}
+
+pub fn Session.night(self) -> read Night { nights.all[@index] }
+
+pub fn Session.next_night(self) -> NightIndex? { NightIndex.of(@index + 1) }
+
+// Whether the player is being told to strike now.
+pub fn Session.is_prompting(self) -> Bool { @night().is_coached and @outlook.catches }
+
+pub type Action = start | strike | resume | retry | go_on(NightIndex) | wait
+
+// What the button does just now.
+pub fn Session.action(self) -> Action {
+  match @phase {
+    :watching => :start
+    :playing => :strike
+    :paused => :resume
+    :finished if @ticks_since_outcome < result_ticks => :wait
+    :finished if @hunt.outcome != :lost and @next_night() is some(next) => :go_on(next)
+    :finished => :retry
+  }
+}
+
+pub fn Session.press(edit self) {
+  match @action() {
+    :start | :retry => self = play(@index)
+    :strike => @strike()
+    :resume => @phase = :playing
+    :go_on(next) => self = watch(next)
+    :wait => return
+  }
+}
+
+pub fn Session.pause(edit self) {
+  if @phase == :playing { @phase = :paused }
+}
+
+// Lets some real time go by.
+pub fn Session.run(edit self, seconds: F64) {
+  if @phase == :paused { return }
+  @ticks_owed += min(seconds, longest_frame_seconds) * F64(ticks_per_second)
+  while @ticks_owed >= @slowness() {
+    @ticks_owed -= @slowness()
+    @tick()
+  }
+}
+
+// Time lingers on a catch, and on a coached night's chance of one.
+fn Session.slowness(self) -> F64 {
+  has_just_caught = @hunt.snakes.any(snake => snake.is_fed() and snake.ticks < 6)
+  if has_just_caught or @is_prompting() { 2.5 } else { 1.0 }
+}
+
+fn Session.tick(edit self) {
+  @hunt.advance()
+  @outlook = forecast.of(@hunt)
+  if @hunt.outcome is not none { @ticks_since_outcome += 1 }
+  if @phase == :playing and @hunt.outcome is not none { @phase = :finished }
+  if @phase == :watching { @demonstrate() }
+}
+
+fn Session.demonstrate(edit self) {
+  if @ticks_since_outcome > replay_ticks {
+    self = watch(@index)
+  } else if @hunt.ticks % 6 == 0 and instinct.wants_to_strike(@hunt, @outlook) {
+    @strike()
+  }
+}
+
+fn Session.strike(edit self) {
+  if @hunt.strike() { @outlook = forecast.of(@hunt) }
+}

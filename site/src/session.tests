@@ -1,0 +1,74 @@
+fn Session.run_for(edit self, seconds: Int, frames_per_second: Int = 60) {
+  for _ in 0..seconds * frames_per_second { @run(1.0 / F64(frames_per_second)) }
+}
+
+// Plays as the coach says to: feint when the stream would fold up, and strike when prompted.
+fn won_session() -> Session {
+  var session = play(0)
+  while session.phase == :playing {
+    is_feint = session.hunt.strikes == 0 and session.outlook.bend == :up
+    if is_feint or session.is_prompting() { session.press() }
+    session.run(0.02)
+  }
+
+  expect session.hunt.outcome is some(:won(_))
+  session
+}
+
+test "a hunt runs at the same speed on every screen" {
+  var session = play(2)
+  session.run_for(2, frames_per_second: each(10, 30, 60, 144))
+  expect (session.hunt.ticks - (75 + 120)).abs() <= 1
+}
+
+test "a stalled frame counts as a tenth of a second" {
+  var session = play(2)
+  session.run(30.0)
+  expect session.hunt.ticks == 75 + 6
+}
+
+test "nothing moves in a pause, and the press that ends it isn't a strike" {
+  var session = play(0)
+  session.pause()
+  session.run_for(1)
+  session.press()
+  expect session.phase == :playing and session.hunt.ticks == 75 and session.hunt.strikes == 0
+}
+
+test "each night's demonstration wins at par, and then starts over" {
+  var session = watch(each(0..nights.all.size))
+  while session.hunt.outcome is none { session.run(0.02) }
+  expect session.hunt.outcome is some(:won(to_spare)) and to_spare >= session.night().par
+  session.run_for(4)
+  expect session.phase == :watching and session.hunt.colony.caught == 0
+}
+
+test "the player starts afresh, whatever the demonstration has caught" {
+  var session = watch(0)
+  while session.hunt.colony.caught == 0 { session.run(0.02) }
+  session.press()
+  expect session.phase == :playing and session.hunt.colony.caught == 0 and session.hunt.strikes == 0
+}
+
+test "a late press doesn't skip the result, and a later one goes on to the next night" {
+  var session = won_session()
+  session.press()
+  expect session.phase == :finished
+  session.run_for(2)
+  session.press()
+  expect session.phase == :watching and session.index == 1
+}
+
+test "the last night has none to go on to" {
+  var session = Session { ..won_session(), index: nights.all.size - 1 }
+  session.run_for(2)
+  expect session.action() == :retry
+}
+
+test "a lost night is tried again" {
+  var session = play(2)
+  session.run_for(50)
+  expect session.hunt.outcome == :lost
+  session.press()
+  expect session.phase == :playing and session.index == 2
+}
