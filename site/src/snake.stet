@@ -6,7 +6,13 @@ pub const lunge_ticks = 14
 pub const lunge_length = 105.0
 pub const bite_radius = 27.0
 
-pub type Species = jade | coral | indigo | orchid | ivory
+pub table Species | title: Str | skin: Literal | markings: Literal {
+  jade            | "Jade"     | "#58d68d"     | "#17694a"
+  coral           | "Coral"    | "#ff7a63"     | "#8c2230"
+  indigo          | "Indigo"   | "#62b4ff"     | "#23429c"
+  orchid          | "Orchid"   | "#f59bf0"     | "#8a2f94"
+  ivory           | "Ivory"    | "#f3e9d2"     | "#9a7a52"
+}
 
 // Where a snake hangs. It always lunges straight down, and its jaws close at `target`.
 pub data Perch { species: Species, target: Point }

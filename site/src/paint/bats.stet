@@ -40,7 +40,7 @@ fn bank(bat: Bat) -> F64 {
 }
 
 // `flap` is -1 with the wings up, and 1 with them down.
-fn draw_silhouette(pen: Pen, flap: F64) {
+pub fn draw_silhouette(pen: Pen, flap: F64) {
   tip = Point { x: 13.0 - 2.5 * flap.abs(), y: 8.0 * flap - 1.0 }
   pen.begin_path()
   for side in [-1.0, 1.0] {

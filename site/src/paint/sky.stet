@@ -49,7 +49,7 @@ fn draw_stars(pen: Pen, dusk: F64, seconds: F64) {
 }
 
 fn draw_sun(pen: Pen, dusk: F64) {
-  sun = Point { x: mix(1040.0, 1085.0, dusk), y: mix(425.0, 560.0, dusk) }
+  sun = Point { x: mix(985.0, 998.0, dusk), y: mix(435.0, 565.0, dusk) }
   glow(pen, sun, 300.0, rgb(255, 186, 112), 0.65 - 0.4 * dusk)
   pen.fill_style = rgb(255, 238, 190).toward(rgb(255, 130, 86), dusk).css()
   disc(pen, sun, 36.0)
