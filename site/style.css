@@ -1,5 +1,36 @@
 @import "stet/look";
 
-@palette { color: #ffce4a }
+@palette { color: #8a63d2 }
 
-canvas { display: block; width: min(100%, 1200px); aspect-ratio: 1200 / 620 }
+:root {
+  --stone: #110d1c;
+  --ledge: #221a35;
+  --gold: #ffce4a;
+  --dim: #b5a9cc;
+  --font-heading: "Iowan Old Style", Palatino, Georgia, "Liberation Serif", serif;
+}
+
+html, body { background: var(--stone) }
+
+/* The page is as wide as it can be with the picture and the button both in the window. */
+main {
+  display: grid;
+  grid-template-columns: minmax(0, 1fr);
+  align-content: center;
+  width: min(100%, max(60rem, (100dvh - 15rem) * 1200 / 620 + 2rem));
+  min-height: 100dvh;
+  margin-inline: auto;
+  padding: 0 1rem;
+  background: var(--stone);
+  color: #f4eefc;
+}
+
+header { display: flex; align-items: center; gap: 0.5rem 1.25rem; padding-block: 0.6rem }
+h1 { margin: 0 auto 0 0; font-size: 1.7rem; font-weight: 600; white-space: nowrap }
+h1 i { color: var(--dim); font-size: 0.75em; font-weight: 400 }
+
+@media (max-width: 44rem) {
+  main { align-content: start }
+  header { flex-wrap: wrap }
+  h1 { font-size: 1.3rem }
+}

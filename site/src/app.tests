@@ -1,19 +1,82 @@
-import test_tabs { TestColor, css, open_tab, wait }
+import test_tabs { BrowserTab, css, open_blank_tab, open_tab, wait }
+import ./helpers { open_game, start_hunt }
 
 with test_tabs
 
-test "the picture has dark rock overhead, and a sunset beyond it" {
-  tab = open_tab("/")
-  wait(100ms)
-  expect tab.color_at(css("canvas"), 300.0, 10.0).r < 30
-  expect tab.color_at(css("canvas"), 1040.0, 380.0).r > 200
+fn roster(tab: BrowserTab) -> List<Text> { tab.texts(css(".roster li")) }
+
+fn tally(tab: BrowserTab) -> List<Text> { tab.texts(css(".tally li")) }
+
+test "the page opens on a demonstration, which gives way to the hunt" {
+  tab = open_game()
+  expect tab.is_visible("Demonstration")
+  expect tab.texts(css(".lesson h2")) == ["Night 1 The Feint"]
+  tab.click("Start the hunt")
+  expect not tab.is_visible("Demonstration")
+  expect roster(tab) == ["Jade next", "Coral hungry"]
 }
 
-test "each snake hangs in its own color, with its head a lunge above its target" {
-  tab = open_tab("/")
-  wait(100ms)
-  expect tab.color_at(css("canvas"), 470.0, 262.0)
-    == TestColor { r: 0x58, g: 0xd6, b: 0x8d, a: 255 }
-  expect tab.color_at(css("canvas"), 660.0, 142.0)
-    == TestColor { r: 0xff, g: 0x7a, b: 0x63, a: 255 }
+test "each way of pressing the button makes exactly one snake lunge" {
+  tab = start_hunt()
+  match each("space", "enter", "button", "picture") {
+    "button" => tab.click("Strike")
+    "picture" => tab.click(css("canvas"))
+    key => tab.press(key)
+  }
+
+  expect roster(tab) == ["Jade lunging", "Coral next"]
+}
+
+test "a tap makes exactly one snake lunge" {
+  tab = open_blank_tab()
+  tab.add_touch_screen()
+  tab.visit("/")
+  tab.tap("Start the hunt")
+  tab.tap("Strike")
+  expect roster(tab) == ["Jade lunging", "Coral next"]
+}
+
+test "a held key and a right click don't spend the next snake's turn" {
+  tab = start_hunt()
+  key = each("space", "enter")
+  tab.key_down(key)
+  tab.key_repeat(key)
+  tab.key_up(key)
+  tab.right_click(css("canvas"))
+  expect roster(tab) == ["Jade lunging", "Coral next"]
+}
+
+test "a snake can't strike again until it has climbed back" {
+  tab = start_hunt()
+  for _ in 0..2 { tab.press("space") }
+  wait(1s)
+  tab.click("Climbing back…")
+  expect roster(tab) == ["Jade climbing", "Coral climbing"]
+  wait(1s)
+  expect roster(tab) == ["Jade next", "Coral hungry"] and tab.is_visible("Strike")
+}
+
+test "hiding the tab pauses the hunt until it's resumed" {
+  tab = start_hunt()
+  tab.hide()
+  tab.show()
+  wait(1s)
+  expect tab.is_visible("Paused")
+
+  // The hunt began 1.25 seconds in, at 24 bats a second.
+  expect tally(tab) == ["870 inside", "30 flying", "0 caught", "0 escaped", "900 in all"]
+  tab.click("Resume")
+  wait(1s)
+  expect not tab.is_visible("Paused")
+  expect tally(tab)[..2] == ["846 inside", "54 flying"]
+}
+
+test "a hunt with no strikes ends with every bat gone, and can be tried again" {
+  set_time_limit(2m)
+  tab = start_hunt()
+  wait(48s)
+  expect tab.texts(css(".banner > *")) == ["The cave is empty", "2 snakes go hungry tonight."]
+  expect tally(tab) == ["0 inside", "0 flying", "0 caught", "900 escaped", "900 in all"]
+  tab.click("Hunt again")
+  expect tally(tab)[0] == "870 inside" and tab.count(css(".banner")) == 0
 }

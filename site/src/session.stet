@@ -5,9 +5,6 @@ import ./instinct
 import ./nights { Night, NightIndex }
 import ./world { ticks_per_second }
 
-// A hunt begins with the first bats already on their way to the snakes.
-const head_start_ticks = 75
-
 // The button is dead for this long after a hunt, so that a late press can't skip the result.
 const result_ticks = 60
 const replay_ticks = 210
@@ -26,11 +23,13 @@ pub type Session {
   ticks_since_outcome: Int = 0,
 }
 
-pub fn watch(index: NightIndex) -> Session { begin(index, :watching) }
+// A demonstration opens with the stream already under the snakes.
+pub fn watch(index: NightIndex) -> Session { begin(index, :watching, 200) }
 
-pub fn play(index: NightIndex) -> Session { begin(index, :playing) }
+// A player gets a moment to see the first bats coming.
+pub fn play(index: NightIndex) -> Session { begin(index, :playing, 75) }
 
-fn begin(index: NightIndex, phase: Phase) -> Session {
+fn begin(index: NightIndex, phase: Phase, head_start_ticks: Int) -> Session {
   var hunt = Hunt(nights.all[index].cave)
   for _ in 0..head_start_ticks { hunt.advance() }
   Session { index, phase, hunt }

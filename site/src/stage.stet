@@ -8,13 +8,36 @@ import ./world
 const most_pixels = 2400
 
 pub view Stage() {
-  <canvas
-    width="1200"
-    height="620"
-    role="img"
-    aria-label="Bats stream out of a cave at dusk, under a row of hanging snakes"
-    on.mount={await animate(element)}
-  ></canvas>
+  <div class="stage">
+    <canvas
+      width="1200"
+      height="620"
+      role="img"
+      aria-label="Bats stream out of a cave at dusk, under a row of hanging snakes"
+      on.pointerdown={if event.button == 0 { game.press() }}
+      on.mount={await animate(element)}
+    ></canvas>
+    if game.current.phase == :watching { <p class="caption">"Demonstration"</p> }
+    <div role="status"><Banner/></div>
+  </div>
+}
+
+view Banner() {
+  if game.current.phase == :paused {
+    <div class="banner"><h2>"Paused"</h2></div>
+  } else if game.current.phase == :finished {
+    hunt = game.current.hunt
+    <div class="banner">
+      if hunt.outcome is some(:won(to_spare)) {
+        <h2>"Every snake is fed"</h2>
+        <p>"It took {hunt.strikes} strikes, with {to_spare.with_noun("bat", "bats")} to spare."</p>
+      } else {
+        hungry = hunt.snakes.count(snake => not snake.is_fed())
+        <h2>"The cave is empty"</h2>
+        <p>"{hungry.with_noun("snake goes", "snakes go")} hungry tonight."</p>
+      }
+    </div>
+  }
 }
 
 fn animate(canvas: HTMLCanvasElement) {

@@ -1,0 +1,94 @@
+// What's under the picture: the count of bats, the night's lesson, the snakes and the one button.
+import ./game
+import ./hunt { Hunt }
+import ./session { Session }
+
+pub view Tally() {
+  colony = game.current.hunt.colony
+
+  <section class="tally" aria-label="The colony">
+    <div class="bar" aria-hidden="true">
+      <span class="inside" style.flex-grow={colony.inside}></span>
+      <span class="flying" style.flex-grow={colony.flying.size}></span>
+      <span class="caught" style.flex-grow={colony.caught}></span>
+      <span class="escaped" style.flex-grow={colony.escaped}></span>
+    </div>
+    <ul>
+      <li class="inside"><b>"{colony.inside}"</b>" inside"</li>
+      <li class="flying"><b>"{colony.flying.size}"</b>" flying"</li>
+      <li class="caught"><b>"{colony.caught}"</b>" caught"</li>
+      <li class="escaped"><b>"{colony.escaped}"</b>" escaped"</li>
+      <li class="total"><b>"{colony.size}"</b>" in all"</li>
+    </ul>
+  </section>
+}
+
+pub view Controls() {
+  <section class="controls" aria-label="Tonight">
+    <div class="lesson">
+      <h2><small>"Night {game.current.index + 1} "</small>{game.current.night().title}</h2>
+      <p>{game.current.night().lesson}</p>
+    </div>
+    <Roster/>
+    <TheButton/>
+  </section>
+}
+
+view Roster() {
+  <ol class="roster" aria-label="The snakes">
+    for i, snake in game.current.hunt.snakes key i {
+      state = state_of(game.current.hunt, i)
+      <li
+        class.next={game.current.hunt.next_in_line() == i}
+        class.fed={snake.is_fed()}
+        style.color={snake.perch.species.skin}
+      >
+        <b>{snake.perch.species.title}</b>" "<small>{state}</small>
+      </li>
+    }
+  </ol>
+}
+
+fn state_of(hunt: Hunt, index: Int) -> Literal {
+  match hunt.snakes[index].stage {
+    :fed => "fed"
+    :lunging => "lunging"
+    :climbing => "climbing"
+    :ready => if hunt.outcome is none and hunt.next_in_line() == index { "next" } else { "hungry" }
+  }
+}
+
+// Timing matters, so a pointer acts as it goes down. A click with no pointer behind it comes from
+// the keyboard or a screen reader. The button is never disabled, since it would lose the focus.
+view TheButton() {
+  <button
+    id="the-button"
+    class="primary"
+    class.resting={is_resting(game.current)}
+    autofocus
+    on.pointerdown={if event.button == 0 { game.press() }}
+    on.click={if event.click_count == 0 { game.press() }}
+  >
+    {label(game.current)}
+    <small aria-hidden="true">"Space, or tap the picture"</small>
+  </button>
+}
+
+fn is_resting(session: Session) -> Bool {
+  match session.action() {
+    :strike => session.hunt.next_snake()?.stage != :ready
+    :wait => true
+    else => false
+  }
+}
+
+fn label(session: Session) -> Text {
+  match session.action() {
+    :start => "Start the hunt"
+    :strike => if is_resting(session) { "Climbing back…" } else { "Strike" }
+    :resume => "Resume"
+    :wait => "The hunt is over"
+    :retry => "Hunt again"
+    :go_on(next) => "On to night {next + 1}"
+  }
+}

@@ -1,0 +1,48 @@
+.stage {
+  position: relative;
+  justify-self: center;
+  width: min(100%, max(100dvh - 15rem, min(100dvh - 4rem, 22rem)) * 1200 / 620);
+  user-select: none;
+}
+
+canvas {
+  display: block;
+  width: 100%;
+  height: auto;
+  aspect-ratio: 1200 / 620;
+  border-radius: 0.9rem;
+  cursor: pointer;
+  touch-action: manipulation;
+  -webkit-tap-highlight-color: transparent;
+}
+
+.caption, .banner { position: absolute; pointer-events: none }
+
+.caption {
+  inset: auto auto 3% 1.5%;
+  margin: 0;
+  color: var(--dim);
+  font-size: 0.75rem;
+  letter-spacing: 0.18em;
+  text-transform: uppercase;
+}
+
+.banner {
+  top: 62%;
+  left: 50%;
+  width: max-content;
+  max-width: 92%;
+  padding: clamp(0.6rem, 2vw, 1.4rem) clamp(1rem, 4vw, 2.6rem);
+  border-radius: 0.9rem;
+  background: rgb(17 13 28 / 0.88);
+  text-align: center;
+  translate: -50% -50%;
+}
+
+.banner h2 { margin: 0; font-size: clamp(1.2rem, 3vw, 2.1rem) }
+.banner p { margin: 0.3rem 0 0; color: var(--dim) }
+
+@media (max-width: 44rem) {
+  .stage { width: calc(100% + 2rem) }
+  canvas { border-radius: 0 }
+}
