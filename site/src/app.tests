@@ -1,5 +1,5 @@
 import test_tabs { BrowserTab, css, open_blank_tab, open_tab, wait }
-import ./helpers { open_game, start_hunt }
+import ./helpers { follow_the_coach, open_game, start_hunt }
 
 with test_tabs
 
@@ -74,9 +74,26 @@ test "hiding the tab pauses the hunt until it's resumed" {
 test "a hunt with no strikes ends with every bat gone, and can be tried again" {
   set_time_limit(2m)
   tab = start_hunt()
+  tab.resize(400, 800)  // A small picture is quicker to draw.
   wait(48s)
   expect tab.texts(css(".banner > *")) == ["The cave is empty", "2 snakes go hungry tonight."]
   expect tally(tab) == ["0 inside", "0 flying", "0 caught", "900 escaped", "900 in all"]
   tab.click("Hunt again")
   expect tally(tab)[0] == "870 inside" and tab.count(css(".banner")) == 0
+}
+
+// Jade's pup is the 108th bat, so it leaves at 4.5 seconds, and it takes 3 more to reach her ring.
+// In those 7.5 seconds, 180 of the 900 have left.
+test "following the coach feeds both snakes, and leads to the next night" {
+  set_time_limit(2m)
+  tab = start_hunt()
+  follow_the_coach(tab)
+  expect roster(tab) == ["Jade fed", "Coral fed"] and tally(tab)[2] == "2 caught"
+  expect tab.is_visible("Every snake is fed")
+  expect tab.is_visible("It took 3 strikes, with 720 bats to spare.")
+  tab.press("space")
+  expect tab.is_visible("Every snake is fed")
+  wait(1500ms)
+  tab.click("On to night 2")
+  expect tab.texts(css(".lesson h2")) == ["Night 2 The Relay"] and tab.is_visible("Demonstration")
 }

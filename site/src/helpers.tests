@@ -1,4 +1,4 @@
-import test_tabs { BrowserTab, open_tab, wait }
+import test_tabs { BrowserTab, css, open_tab, wait }
 
 // At ten frames a second, each frame is six ticks, and a whole night is quick to draw.
 pub fn open_game() -> BrowserTab {
@@ -12,4 +12,12 @@ pub fn start_hunt() -> BrowserTab {
   tab = open_game()
   tab.click("Start the hunt")
   tab
+}
+
+// Presses the button whenever the coach says to, until the hunt is over.
+pub fn follow_the_coach(tab: BrowserTab) {
+  while tab.count(css(".banner")) == 0 {
+    if tab.is_visible("Feint!") or tab.is_visible("Now!") { tab.press("space") }
+    wait(100ms)
+  }
 }

@@ -7,7 +7,7 @@ test "every night can be won at its par" {
   var hunt = Hunt(night.cave)
   while hunt.outcome is none {
     is_looking = hunt.ticks % 6 == 0
-    if is_looking and instinct.wants_to_strike(hunt, forecast.of(hunt)) { _ = hunt.strike() }
+    if is_looking and instinct.advice(hunt, forecast.of(hunt)) is not none { _ = hunt.strike() }
     hunt.advance()
   }
 

@@ -85,7 +85,8 @@ fn is_resting(session: Session) -> Bool {
 fn label(session: Session) -> Text {
   match session.action() {
     :start => "Start the hunt"
-    :strike => if is_resting(session) { "Climbing back…" } else { "Strike" }
+    :strike if is_resting(session) => "Climbing back…"
+    :strike => session.cue()?.words else "Strike"
     :resume => "Resume"
     :wait => "The hunt is over"
     :retry => "Hunt again"

@@ -1,7 +1,7 @@
 // A night as a person meets it: watched first, then played, in real time and with one button.
 import ./forecast { Forecast }
 import ./hunt { Hunt }
-import ./instinct
+import ./instinct { Cue }
 import ./nights { Night, NightIndex }
 import ./world { ticks_per_second }
 
@@ -39,8 +39,10 @@ pub fn Session.night(self) -> read Night { nights.all[@index] }
 
 pub fn Session.next_night(self) -> NightIndex? { NightIndex.of(@index + 1) }
 
-// Whether the player is being told to strike now.
-pub fn Session.is_prompting(self) -> Bool { @night().is_coached and @outlook.catches }
+// Why the player should press the button now, if they should, and the night is a coached one.
+pub fn Session.cue(self) -> Cue? {
+  if @night().is_coached { instinct.advice(@hunt, @outlook) } else { none }
+}
 
 pub type Action = start | strike | resume | retry | go_on(NightIndex) | wait
 
@@ -83,7 +85,7 @@ pub fn Session.run(edit self, seconds: F64) {
 // Time lingers on a catch, and on a coached night's chance of one.
 fn Session.slowness(self) -> F64 {
   has_just_caught = @hunt.snakes.any(snake => snake.is_fed() and snake.ticks < 6)
-  if has_just_caught or @is_prompting() { 2.5 } else { 1.0 }
+  if has_just_caught or @cue() == :bite { 2.5 } else { 1.0 }
 }
 
 fn Session.tick(edit self) {
@@ -97,7 +99,7 @@ fn Session.tick(edit self) {
 fn Session.demonstrate(edit self) {
   if @ticks_since_outcome > replay_ticks {
     self = watch(@index)
-  } else if @hunt.ticks % 6 == 0 and instinct.wants_to_strike(@hunt, @outlook) {
+  } else if @hunt.ticks % 6 == 0 and instinct.advice(@hunt, @outlook) is not none {
     @strike()
   }
 }

@@ -2,18 +2,29 @@ fn Session.run_for(edit self, seconds: Int, frames_per_second: Int = 60) {
   for _ in 0..seconds * frames_per_second { @run(1.0 / F64(frames_per_second)) }
 }
 
-// Plays as the coach says to: feint when the stream would fold up, and strike when prompted.
-fn won_session() -> Session {
-  var session = play(0)
+// Plays as the coach says to, pressing once a cue has shown for some frames.
+fn coached_session(index: NightIndex, frames_to_react: Int) -> Session {
+  var session = play(index), frames_cued = 0
   while session.phase == :playing {
-    is_feint = session.hunt.strikes == 0 and session.outlook.bend == :up
-    if is_feint or session.is_prompting() { session.press() }
+    frames_cued = if session.cue() is none { 0 } else { frames_cued + 1 }
+    if frames_cued > frames_to_react {
+      session.press()
+      frames_cued = 0
+    }
+
     session.run(0.02)
   }
 
-  expect session.hunt.outcome is some(:won(_))
   session
 }
+
+fn won_session() -> Session { coached_session(0, 0) }
+
+test "the coach's cues win the night, even for someone who takes 0.4 seconds to react" {
+  expect coached_session(each(0, 1), each(0, 10, 15, 20)).hunt.outcome is some(:won(_))
+}
+
+test "there are no cues from the third night on" { expect coached_session(2, 0).hunt.strikes == 0 }
 
 test "a hunt runs at the same speed on every screen" {
   var session = play(2)

@@ -19,3 +19,32 @@ test "the snakes hang from the roof, each with its head a lunge above its target
   expect color_at(tab, 300.0, 10.0) == "#110d1c"
   expect color_at(tab, 470.0, 263.0) == jade and color_at(tab, 660.0, 143.0) == coral
 }
+
+test "the solid ring marks the target of the snake whose turn it is" {
+  tab = start_hunt()
+  wait(100ms)
+  expect color_at(tab, 497.0, 360.0) == jade and color_at(tab, 687.0, 240.0) != coral
+  tab.press("space")
+  wait(1s)
+  expect color_at(tab, 497.0, 360.0) != jade and color_at(tab, 687.0, 240.0) == coral
+}
+
+test "the ring fills clockwise as its snake climbs back" {
+  tab = start_hunt()
+  for _ in 0..2 { tab.press("space") }
+  wait(1s)
+  expect color_at(tab, 497.0, 360.0) == jade and color_at(tab, 443.0, 360.0) != jade
+  wait(800ms)
+  expect color_at(tab, 443.0, 360.0) == jade
+}
+
+// The stream is highest at Jade 4.1 seconds into the hunt, and low 3 seconds later. In between,
+// a pup goes by, and the cue to bite takes the arrow's place.
+test "the arrow in the ring points the way that a strike would bend the stream" {
+  set_time_limit(2m)
+  tab = start_hunt()
+  wait(4100ms)
+  expect color_at(tab, 470.0, 349.0) == "#ffffff" and color_at(tab, 470.0, 371.0) != "#ffffff"
+  wait(3s)
+  expect color_at(tab, 470.0, 349.0) != "#ffffff" and color_at(tab, 470.0, 371.0) == "#ffffff"
+}

@@ -8,6 +8,8 @@ const gold = rgb(255, 206, 74)
 const frost = rgb(226, 248, 255)
 
 pub fn draw(pen: Pen, bats: [Bat]) {
+  pen.stroke_style = "#5a2430"
+  pen.line_width = 0.7
   for bat in bats {
     if bat.is_pup { continue }
     pen.fill_style = if bat.is_startled() { gold.css() } else { "#150e22" }
@@ -30,6 +32,9 @@ fn draw_bat(pen: Pen, bat: Bat, size: F64) {
   pen.rotate(bank(bat))
   pen.scale(size, size)
   draw_silhouette(pen, (bat.course.x / 6.0 + 5.0 * bat.course.flutter_phase).sin())
+
+  // Gold needs an edge, or it's lost against the sunset.
+  if bat.is_startled() and not bat.is_pup { pen.stroke() }
   pen.restore()
 }
 

@@ -4,6 +4,7 @@ import ../session { Session }
 import ../world
 import ./bats
 import ./brush { Pen }
+import ./marks
 import ./rock
 import ./sky
 import ./snakes
@@ -17,4 +18,5 @@ pub fn draw(pen: Pen, session: Session) {
   bats.draw(pen, hunt.colony.flying)
   for snake in hunt.snakes { snakes.draw(pen, snake, seconds) }
   rock.draw_frame(pen, seconds)
+  marks.draw(pen, session)
 }
