@@ -82,6 +82,9 @@ pub fn Session.run(edit self, seconds: F64) {
   }
 }
 
+// How far it is from the last tick to the next, from 0 to 1.
+pub fn Session.part_of_tick(self) -> F64 { min(@ticks_owed / @slowness(), 1.0) }
+
 // Time lingers on a catch, and on a coached night's chance of one.
 fn Session.slowness(self) -> F64 {
   has_just_caught = @hunt.snakes.any(snake => snake.is_fed() and snake.ticks < 6)
@@ -90,7 +93,9 @@ fn Session.slowness(self) -> F64 {
 
 fn Session.tick(edit self) {
   @hunt.advance()
-  @outlook = forecast.of(@hunt)
+
+  // A forecast costs 15 ticks' work, so it may lag a little, but never while it promises a catch.
+  if @hunt.ticks % 3 == 0 or @outlook.catches { @outlook = forecast.of(@hunt) }
   if @hunt.outcome is not none { @ticks_since_outcome += 1 }
   if @phase == :playing and @hunt.outcome is not none { @phase = :finished }
   if @phase == :watching { @demonstrate() }

@@ -83,3 +83,20 @@ test "a lost night is tried again" {
   session.press()
   expect session.phase == :playing and session.index == 2
 }
+
+test "whenever the coach says to bite, a strike catches" {
+  var session = play(0), promises = 0
+  while session.cue() != :feint { session.run(0.02) }
+  session.press()
+  for _ in 0..400 {
+    session.run(0.01)
+    if session.cue() != :bite { continue }
+    var pressed = copy session
+    pressed.press()
+    pressed.run_for(1)
+    expect pressed.hunt.colony.caught == 1
+    promises += 1
+  }
+
+  expect promises > 0
+}

@@ -1,32 +1,40 @@
 // The bats. A calm one is a silhouette, a startled one is gold, and a pup is small and pale.
 import browser
 import ../bat { Bat }
+import ../sight { Sight }
 import ../world { Point, mix }
 import ./brush { Pen, glow, rgb }
 
-const gold = rgb(255, 206, 74)
+const gold = "#ffce4a"
+const shadow = "#150e22"
 const frost = rgb(226, 248, 255)
 
-pub fn draw(pen: Pen, bats: [Bat]) {
+pub fn draw(pen: Pen, bats: [Bat], part_of_tick: F64) {
   pen.stroke_style = "#5a2430"
   pen.line_width = 0.7
   for bat in bats {
     if bat.is_pup { continue }
-    pen.fill_style = if bat.is_startled() { gold.css() } else { "#150e22" }
-    draw_bat(pen, bat, 0.95 + 0.15 * bat.course.flutter_phase.sin())
+    pen.fill_style = if bat.is_startled() { gold } else { shadow }
+    draw_bat(pen, bat, place_of(bat, part_of_tick), 0.95 + 0.15 * bat.course.flutter_phase.sin())
   }
 
   // Pups go on top, so that the crowd never hides one.
   for bat in bats {
     if not bat.is_pup { continue }
-    glow(pen, bat.position(), 24.0, frost, 0.45)
+    here = place_of(bat, part_of_tick)
+    glow(pen, here, 24.0, frost, 0.45)
     pen.fill_style = frost.css()
-    draw_bat(pen, bat, 0.8)
+    draw_bat(pen, bat, here, 0.8)
   }
 }
 
-fn draw_bat(pen: Pen, bat: Bat, size: F64) {
+// Bats are drawn between ticks, so that they fly smoothly in slow motion and on fast screens.
+fn place_of(bat: Bat, part_of_tick: F64) -> Point {
   here = bat.position()
+  here + (bat.flown(Sight {}, [], []).position() - here) * part_of_tick
+}
+
+fn draw_bat(pen: Pen, bat: Bat, here: Point, size: F64) {
   pen.save()
   pen.translate(here.x, here.y)
   pen.rotate(bank(bat))
