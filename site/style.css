@@ -25,12 +25,8 @@ main {
   color: #f4eefc;
 }
 
-header { display: flex; align-items: center; gap: 0.5rem 1.25rem; padding-block: 0.6rem }
-h1 { margin: 0 auto 0 0; font-size: 1.7rem; font-weight: 600; white-space: nowrap }
-h1 i { color: var(--dim); font-size: 0.75em; font-weight: 400 }
+h2 { font-family: var(--font-heading) }
 
 @media (max-width: 44rem) {
   main { align-content: start }
-  header { flex-wrap: wrap }
-  h1 { font-size: 1.3rem }
 }

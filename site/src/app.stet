@@ -1,6 +1,7 @@
 import ./game
 import ./panel { Controls, Tally }
 import ./stage { Stage }
+import ./toolbar { Toolbar }
 
 view Page() {
   <main
@@ -8,9 +9,7 @@ view Page() {
     on.keydown.space.prevent={if not event.repeat { game.press() }}
     on.keydown.enter.prevent={if not event.repeat { game.press() }}
   >
-    <header>
-      <h1>"Snakes " <i>"at the"</i> " Cave Mouth"</h1>
-    </header>
+    <Toolbar/>
     <Stage/>
     <Tally/>
     <Controls/>

@@ -1,9 +1,27 @@
 // The page's state, and everything that changes it.
+import storage
+import ./nights { NightIndex }
+import ./records { Records }
 import ./session
 
 pub var current = session.watch(0)
 
-pub fn run(seconds: F64) { @current.run(seconds) }
+live saved = storage.slot("records", Records {})
+pub live records = @saved.value
+
+pub fn run(seconds: F64) {
+  was_playing = @current.phase == :playing
+  @current.run(seconds)
+  if was_playing and @current.hunt.outcome is some(:won(to_spare)) {
+    index = @current.index
+    @saved.change(it => it.add_win(index, to_spare))
+  }
+}
+
+pub fn choose_night(index: NightIndex) {
+  @current = session.watch(index)
+  Window.focus("the-button")
+}
 
 pub fn press() { @current.press() }
 

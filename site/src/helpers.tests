@@ -21,3 +21,7 @@ pub fn follow_the_coach(tab: BrowserTab) {
     wait(100ms)
   }
 }
+
+pub fn choose_night(tab: BrowserTab, number: Int) {
+  tab.click(css("nav button:nth-of-type({number})"))
+}

@@ -15,6 +15,10 @@ pub data Night {
   is_coached: Bool = false,
 }
 
+pub fn Night.stars_for(self, to_spare: Int) -> Int {
+  if to_spare >= @par { 3 } else if to_spare >= @par / 2 { 2 } else { 1 }
+}
+
 pub type NightIndex = Int where 0 <= it < all.size
 
 fn perch(species: Species, x: F64, y: F64) -> Perch { Perch { species, target: Point { x, y } } }

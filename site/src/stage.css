@@ -39,6 +39,7 @@ canvas {
   translate: -50% -50%;
 }
 
+.award { font-size: clamp(1.3rem, 3.5vw, 2.6rem); letter-spacing: 0.1em }
 .banner h2 { margin: 0; font-size: clamp(1.2rem, 3vw, 2.1rem) }
 .banner p { margin: 0.3rem 0 0; color: var(--dim) }
 

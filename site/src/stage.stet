@@ -2,6 +2,7 @@
 import browser
 import ./game
 import ./paint/scene { Painter }
+import ./stars { Stars }
 
 pub view Stage() {
   <div class="stage">
@@ -25,8 +26,12 @@ view Banner() {
     hunt = game.current.hunt
     <div class="banner">
       if hunt.outcome is some(:won(to_spare)) {
+        night = game.current.night()
+        <div class="award"><Stars earned={night.stars_for(to_spare)}/></div>
         <h2>"Every snake is fed"</h2>
         <p>"It took {hunt.strikes} strikes, with {to_spare.with_noun("bat", "bats")} to spare."</p>
+        best = max(to_spare, game.records.best.get(game.current.index) else to_spare)
+        <p><small>"Three stars take {night.par}. Your best is {best}."</small></p>
       } else {
         hungry = hunt.snakes.count(snake => not snake.is_fed())
         <h2>"The cave is empty"</h2>

@@ -1,0 +1,21 @@
+// The player's best results, which are kept between visits.
+import json { Json }
+import ./nights { NightIndex }
+
+// For each night that has been won, the most bats that were left to spare.
+pub data Records { best: Map<Int, Int> = Map() }
+pub Records is Json
+
+pub fn Records.add_win(edit self, index: NightIndex, to_spare: Int) {
+  claim @best.get(index) is some(best) and best >= to_spare
+
+  // A worse hunt never costs the player a record.
+  claim every night, before in old @best { @best.get(night) is some(after) and after >= before }
+
+  @best[index] = max(to_spare, @best.get(index) else to_spare)
+}
+
+pub fn Records.stars(self, index: NightIndex) -> Int {
+  best = @best.get(index) else return 0
+  nights.all[index].stars_for(best)
+}

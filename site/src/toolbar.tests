@@ -1,0 +1,51 @@
+import test_tabs { BrowserTab, css, wait }
+import ./helpers { choose_night, follow_the_coach, open_game, start_hunt }
+
+with test_tabs
+
+fn stars_shown(tab: BrowserTab) -> List<Int> {
+  List.filled_by(7, i => tab.count(css("nav button:nth-of-type({i + 1}) .earned")))
+}
+
+test "choosing a night in the middle of a hunt shows it afresh, and Space then starts it" {
+  tab = start_hunt()
+  tab.press("space")
+  choose_night(tab, 3)
+  expect tab.texts(css(".lesson h2")) == ["Night 3 High and Low"]
+  expect tab.name_of(css("nav [aria-pressed=true]")) == "Night 3: High and Low, 0 of 3 stars"
+  tab.press("space")
+  expect tab.texts(css(".roster li")) == ["Jade next", "Indigo hungry", "Coral hungry"]
+  expect tab.is_visible("810 inside") and tab.is_visible("840 in all")
+}
+
+test "Space on a night's button chooses it, and doesn't strike" {
+  tab = start_hunt()
+  tab.press_in("Night 2: The Relay, 0 of 3 stars", "space")
+  expect tab.texts(css(".lesson h2")) == ["Night 2 The Relay"] and tab.is_visible("Demonstration")
+}
+
+test "a win earns stars, which join another tab's and outlast a reload" {
+  set_time_limit(2m)
+  tab = start_hunt()
+  tab.store(:local, "records", `{"best":[[1,250],[3,10]]}`, is_heard: false)
+  follow_the_coach(tab)
+  expect tab.count(css(".banner .earned")) == 3
+  expect tab.is_visible("Three stars take 600. Your best is 720.")
+  tab.reload()
+  expect stars_shown(tab) == [3, 2, 0, 1, 0, 0, 0]
+}
+
+test "a demonstration's win earns nothing" {
+  set_time_limit(2m)
+  tab = open_game()
+  wait(6s)
+  expect tab.texts(css(".roster li")) == ["Jade fed", "Coral fed"]
+  expect stars_shown(tab) == [0; 7] and tab.count(css(".banner")) == 0
+}
+
+test "records that can't be read count as none" {
+  tab = open_game()
+  tab.store(:local, "records", "bats")
+  tab.reload()
+  expect stars_shown(tab) == [0; 7] and tab.is_visible("Start the hunt")
+}
