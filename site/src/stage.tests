@@ -1,5 +1,5 @@
 import test_tabs { BrowserTab, css, wait }
-import ./helpers { start_hunt }
+import ./helpers { choose_night, open_game, start_hunt }
 
 with test_tabs
 
@@ -47,4 +47,18 @@ test "the arrow in the ring points the way that a strike would bend the stream" 
   expect color_at(tab, 470.0, 349.0) == "#ffffff" and color_at(tab, 470.0, 371.0) != "#ffffff"
   wait(3s)
   expect color_at(tab, 470.0, 349.0) != "#ffffff" and color_at(tab, 470.0, 371.0) == "#ffffff"
+}
+
+fn blue_at(tab: BrowserTab, x: F64, y: F64) -> Int {
+  color_at(tab, x, y).bytes[5..].parse_digits(16) else panic("not a color")
+}
+
+test "the fourth night's waterfall is drawn just before Ivory, and on no other night" {
+  tab = open_game()
+  for number in 1..=7 {
+    choose_night(tab, number)
+    wait(100ms)
+    is_bluer = blue_at(tab, 695.0, 130.0) > blue_at(tab, 725.0, 130.0) + 25
+    expect is_bluer == (number == 4)
+  }
 }

@@ -2,7 +2,7 @@
 import browser
 import ../bat { Bat }
 import ../sight { Sight }
-import ../world { Point, mix }
+import ../world { Point, mix, scatter }
 import ./brush { Pen, glow, rgb }
 
 const gold = "#ffce4a"
@@ -25,6 +25,18 @@ pub fn draw(pen: Pen, bats: [Bat], part_of_tick: F64) {
     glow(pen, here, 24.0, frost, 0.45)
     pen.fill_style = frost.css()
     draw_bat(pen, bat, here, 0.8)
+  }
+}
+
+// The bats that got away wheel in the far sky, a speck for each.
+pub fn draw_escaped(pen: Pen, count: Int, seconds: F64) {
+  pen.fill_style = "rgb(30 20 56 / 0.7)"
+  for i in 0..count {
+    along = scatter(i, 30)
+    turn = 7.0 * along - 0.5 * seconds
+    wobble = 9.0 * scatter(i, 31) * (seconds + F64(i)).sin()
+    x = 1135.0 + (20.0 + 30.0 * along) * turn.sin() + 1.5 * wobble
+    pen.fill_rect(x, 190.0 - 170.0 * along + 14.0 * scatter(i, 32), 2, 1.1)
   }
 }
 

@@ -9,6 +9,7 @@ import ./marks
 import ./rock
 import ./sky
 import ./snakes
+import ./weather
 
 // Beyond this many pixels across, a sharper picture isn't worth the frames that it costs.
 const most_pixels = 2400
@@ -56,6 +57,8 @@ fn draw_backdrop(pen: Pen, hunt: Hunt) {
 fn draw_action(pen: Pen, session: Session) {
   hunt = session.hunt
   seconds = world.seconds(hunt.ticks)
+  bats.draw_escaped(pen, hunt.colony.escaped, seconds)
+  weather.draw(pen, hunt.cave, seconds)
   bats.draw(pen, hunt.colony.flying, session.part_of_tick())
   for snake in hunt.snakes { snakes.draw(pen, snake, seconds) }
   rock.draw_frame(pen, seconds)
