@@ -45,6 +45,7 @@ fn animate(canvas: HTMLCanvasElement) {
   var painter = Painter.for_canvas(canvas) else return
   var last_frame = await Window.next_frame()
   loop {
+    painter.prepare(game.current.hunt)
     painter.draw(game.current)
     now = await Window.next_frame()
     game.run((now - last_frame) / 1000.0)

@@ -58,7 +58,7 @@ test "the fourth night's waterfall is drawn just before Ivory, and on no other n
   for number in 1..=7 {
     choose_night(tab, number)
     wait(100ms)
-    is_bluer = blue_at(tab, 695.0, 130.0) > blue_at(tab, 725.0, 130.0) + 25
+    is_bluer = blue_at(tab, 695.0, 460.0) > blue_at(tab, 725.0, 460.0) + 25
     expect is_bluer == (number == 4)
   }
 }

@@ -35,8 +35,12 @@ fn on_circle(part: F64, radius: F64) -> Point {
 }
 
 fn draw_dotted_ring(pen: Pen) {
+  pen.save()
+  pen.fill_style = "rgb(17 13 28 / 0.16)"
+  disc(pen, Point { x: 0.0, y: 0.0 }, bite_radius)
+  pen.restore()
   for dot in 0..16 {
-    disc(pen, on_circle((F64(dot) + 0.5) / 16.0, bite_radius), 1.6)
+    disc(pen, on_circle((F64(dot) + 0.5) / 16.0, bite_radius), 2.0)
   }
 }
 

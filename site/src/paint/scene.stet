@@ -24,11 +24,15 @@ pub fn Painter.for_canvas(canvas: HTMLCanvasElement) -> Painter? {
   Painter { pen: try canvas.get_context("2d"), backdrop: try spare.get_context("2d") }
 }
 
-pub fn Painter.draw(edit self, session: Session) {
+// Brings the canvas's size and the backdrop up to date, ready for a frame.
+pub fn Painter.prepare(edit self, hunt: Hunt) {
   @fit_to_screen()
-  number = session.hunt.ticks / ticks_per_backdrop
-  if @backdrop_number != number { draw_backdrop(@backdrop, session.hunt) }
+  number = hunt.ticks / ticks_per_backdrop
+  if @backdrop_number != number { draw_backdrop(@backdrop, hunt) }
   @backdrop_number = number
+}
+
+pub fn Painter.draw(self, session: Session) {
   @pen.draw_image(@backdrop.canvas, 0, 0, world.width, world.height)
   draw_action(@pen, session)
 }
@@ -60,7 +64,7 @@ fn draw_action(pen: Pen, session: Session) {
   bats.draw_escaped(pen, hunt.colony.escaped, seconds)
   weather.draw(pen, hunt.cave, seconds)
   bats.draw(pen, hunt.colony.flying, session.part_of_tick())
-  for snake in hunt.snakes { snakes.draw(pen, snake, seconds) }
   rock.draw_frame(pen, seconds)
+  for snake in hunt.snakes { snakes.draw(pen, snake, seconds) }
   marks.draw(pen, session)
 }

@@ -33,14 +33,14 @@ pub fn draw(pen: Pen, snake: Snake, seconds: F64) {
 // `part` runs from 0 where the tail grips the roof to 1 at the neck.
 fn joint_at(snake: Snake, part: F64, seconds: F64) -> Joint {
   target = snake.perch.target
-  top = rock.roof_at(target.x) - 8.0
+  top = rock.roof_at(target.x) - 30.0
   curves = 0.6 + (target.y - top) / 150.0
   slack = 2.0 + 21.0 * (1.0 - snake.stretch())
   wave = (tau * curves * part + target.x + 0.5 * (seconds * 1.3 + target.x).sin()).sin()
   x = target.x + slack * wave * ease(part, -0.2, 0.25) * (1.0 - ease(part, 0.62, 1.0))
   Joint {
     center: Point { x, y: mix(top, snake.head().y - 10.0, part) },
-    radius: 3.4 + 3.2 * (0.85 * pi * part).sin() + bulge_at(snake, part),
+    radius: 1.0 + 5.6 * (0.8 * pi * part).sin().sqrt() + bulge_at(snake, part),
   }
 }
 
@@ -56,7 +56,7 @@ fn draw_body(pen: Pen, body: [Joint], species: Species) {
   draw_tube(pen, body, outline, 1.4)
   draw_tube(pen, body, species.skin, 0.0)
   pen.fill_style = species.markings
-  for i in 1..joints by 3 { disc(pen, body[i].center, 0.5 * body[i].radius) }
+  for i in 1..joints by 4 { disc(pen, body[i].center, 0.45 * body[i].radius) }
 }
 
 fn draw_tube(pen: Pen, body: [Joint], color: Str, margin: F64) {
