@@ -1,4 +1,7 @@
+import widgets/tooltips
+import ./commands
 import ./game
+import ./help { Help }
 import ./panel { Controls, Tally }
 import ./stage { Stage }
 import ./toolbar { Toolbar }
@@ -6,6 +9,7 @@ import ./toolbar { Toolbar }
 view Page() {
   <main
     class="dark"
+    on.keydown={commands.hear_key(event)}
     on.keydown.space.prevent={if not event.repeat { game.press() }}
     on.keydown.enter.prevent={if not event.repeat { game.press() }}
   >
@@ -13,5 +17,7 @@ view Page() {
     <Stage/>
     <Tally/>
     <Controls/>
+    if commands.shows_help { <Help/> }
+    <tooltips.Tooltips/>
   </main>
 }

@@ -25,10 +25,14 @@ pub fn choose_night(index: NightIndex) {
 
 pub fn press() { @current.press() }
 
+pub fn pause() { @current.pause() }
+
+pub fn restart() { @current = session.play(@current.index) }
+
 // Nobody should lose a night while they're looking at another window.
 task pause_when_away {
   loop {
     await Window.wait_for(["blur", "visibilitychange"])
-    @current.pause()
+    pause()
   }
 }

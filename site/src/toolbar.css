@@ -2,6 +2,7 @@ header { display: flex; align-items: center; gap: 0.5rem 1.25rem; padding-block:
 h1 { margin: 0 auto 0 0; font-size: 1.7rem; font-weight: 600; white-space: nowrap }
 h1 i { color: var(--dim); font-size: 0.75em; font-weight: 400 }
 
+.tools { display: flex }
 nav { display: flex; gap: 0.3rem }
 
 nav button {

@@ -1,4 +1,6 @@
-// What's above the picture: the title, and the choice of night.
+// What's above the picture: the title, the choice of night and the tools.
+import icons { Icon }
+import ./commands { Tool }
 import ./game
 import ./nights
 import ./stars { Stars }
@@ -8,6 +10,15 @@ pub view Toolbar() {
   <header on.keydown.space={event.stop_propagation()} on.keydown.enter={event.stop_propagation()}>
     <h1>"Snakes " <i>"at the"</i> " Cave Mouth"</h1>
     <Nights/>
+    <div class="tools">
+      <ToolButton
+        tool={:pause}
+        icon={if game.current.phase == :paused { icons.play } else { icons.pause }}
+        disabled={game.current.phase is :watching | :finished}
+      />
+      <ToolButton tool={:restart} icon={icons.rotate_ccw}/>
+      <ToolButton tool={:help} icon={icons.circle_question_mark}/>
+    </div>
   </header>
 }
 
@@ -25,4 +36,18 @@ view Nights() {
       </button>
     }
   </nav>
+}
+
+view ToolButton(tool: Tool, icon: icons.Drawing, ...button) {
+  command = commands.all.first_where(command => command.id == tool) else return
+  <button
+    class="ghost icon"
+    aria-label={command.label}
+    data-tip={command.label}
+    data-tip-keys={command.keys.upper_ascii()}
+    on.click={commands.run(tool)}
+    ...
+  >
+    <Icon name={icon}/>
+  </button>
 }

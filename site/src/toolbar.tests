@@ -49,3 +49,47 @@ test "records that can't be read count as none" {
   tab.reload()
   expect stars_shown(tab) == [0; 7] and tab.is_visible("Start the hunt")
 }
+
+test "P and the pause button both stop and resume the hunt, and leave Space to strike" {
+  tab = start_hunt()
+  tab.press("p")
+  wait(1s)
+  expect tab.is_visible("Paused") and tab.is_visible("870 inside")
+  tab.click("Pause or resume")
+  expect not tab.is_visible("Paused")
+  tab.press("space")
+  expect tab.texts(css(".roster li")) == ["Jade lunging", "Coral next"]
+}
+
+test "restarting in the middle of a lunge begins the same night again" {
+  tab = open_game()
+  choose_night(tab, 5)
+  for _ in 0..2 { tab.press("space") }
+  wait(100ms)
+  if each(true, false) { tab.press("r") } else { tab.click("Restart the night") }
+  expect tab.texts(css(".roster li")) == ["Coral next", "Jade hungry", "Orchid hungry"]
+  expect tab.is_visible("750 inside")
+}
+
+test "the help pauses the hunt, and keys pressed in it don't reach the game" {
+  tab = start_hunt()
+  if each(true, false) { tab.press("?") } else { tab.click("How to play") }
+  tab.press("r")
+  wait(1s)
+  tab.press_in("Back to the cave", "space")
+  expect tab.is_focused("Resume") and tab.is_visible("870 inside")
+  expect tab.texts(css(".roster li")) == ["Jade next", "Coral hungry"]
+}
+
+test "the fullest night fits a phone, with the button in reach" {
+  tab = open_game()
+  choose_night(tab, 7)
+  tab.resize(each(320, 390), 640)
+  button = tab.bounding_box("Start the hunt")
+  expect not tab.overflows_horizontally(css("html")) and button.y + button.height <= 640.0
+}
+
+test "nothing breaks under random use" {
+  set_time_limit(2m)
+  open_game().run_random_steps(40)
+}

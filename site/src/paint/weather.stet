@@ -18,7 +18,10 @@ pub fn draw(pen: Pen, cave: Cave, seconds: F64) {
 fn draw_waterfall(pen: Pen, edge: F64, seconds: F64) {
   breadth = 40.0
   pen.fill_style = water.css(0.2)
-  for inset in [0.0, 5.0] { pen.fill_rect(edge - breadth + inset, 0, breadth - 2.0 * inset, height) }
+  for inset in [0.0, 5.0] {
+    pen.fill_rect(edge - breadth + inset, 0, breadth - 2.0 * inset, height)
+  }
+
   pen.fill_style = water.css(0.4)
   for i in 0..70 {
     x = edge - 2.0 - (breadth - 2.0) * scatter(i, 20)

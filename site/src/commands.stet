@@ -1,0 +1,37 @@
+// What the toolbar's buttons and their keys do.
+import widgets/shortcuts { Command }
+import ./game
+
+pub type Tool = pause | restart | help
+
+pub live all = [
+  Command { id: Tool.pause, label: "Pause or resume", keys: "p" },
+  Command { id: Tool.restart, label: "Restart the night", keys: "r" },
+  Command { id: Tool.help, label: "How to play", keys: "?" },
+]
+
+pub var shows_help = false
+var listener = shortcuts.Listener()
+
+pub fn hear_key(event: KeyEvent) {
+  if not event.repeat and @listener.press(event, @all) is some(tool) { run(tool) }
+}
+
+pub fn run(tool: Tool) {
+  // The focus goes back to the one button, so that the next Space strikes.
+  Window.focus("the-button")
+  match tool {
+    :pause if game.current.phase == :paused => game.press()
+    :pause => game.pause()
+    :restart => game.restart()
+    :help => {
+      game.pause()
+      @shows_help = true
+    }
+  }
+}
+
+pub fn close_help() {
+  @shows_help = false
+  Window.focus("the-button")
+}

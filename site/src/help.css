@@ -1,0 +1,2 @@
+ul { display: grid; gap: 0.6rem; padding: 0; list-style: none }
+b { color: var(--gold) }

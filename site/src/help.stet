@@ -1,0 +1,35 @@
+import widgets/dialog
+import widgets/shortcuts
+import ./commands
+
+pub view Help() {
+  <dialog.Dialog aria-label="The rules of the hunt" on.close={commands.close_help()}>
+    <h2>"Feed every snake before the cave empties"</h2>
+    <ul>
+      <li>
+        <b>"One button."</b>
+        " The snake with the solid ring lunges, and bites one bat inside it. If it misses, it has to"
+        " climb back, and each miss makes the climb longer."
+      </li>
+      <li>
+        <b>"Dark bats dodge."</b>
+        " Those above the ring swerve up, those below it swerve down, and their neighbors follow."
+        " The arrow shows which way most will go."
+      </li>
+      <li>
+        <b>"Gold bats can't dodge twice."</b>
+        " So miss on purpose, and fold the stream into another snake's ring."
+      </li>
+      <li>
+        <b>"Pale pups are too slow to dodge."</b>
+        " Strike just before one enters the ring. That's how a snake eats when nobody's left to"
+        " feint for it."
+      </li>
+      <li><b>"Be quick."</b>" The more bats are still inside at the end, the more stars."</li>
+    </ul>
+    <shortcuts.Sheet commands={commands.all}/>
+    <footer>
+      <button class="primary" on.click={commands.close_help()}>"Back to the cave"</button>
+    </footer>
+  </dialog.Dialog>
+}
