@@ -1,12 +1,14 @@
 // What the toolbar's buttons and their keys do.
 import widgets/shortcuts { Command }
 import ./game
+import ./sound
 
-pub type Tool = pause | restart | help
+pub type Tool = pause | restart | mute | help
 
 pub live all = [
   Command { id: Tool.pause, label: "Pause or resume", keys: "p" },
   Command { id: Tool.restart, label: "Restart the night", keys: "r" },
+  Command { id: Tool.mute, label: if sound.is_muted { "Unmute" } else { "Mute" }, keys: "m" },
   Command { id: Tool.help, label: "How to play", keys: "?" },
 ]
 
@@ -24,6 +26,7 @@ pub fn run(tool: Tool) {
     :pause if game.current.phase == :paused => game.press()
     :pause => game.pause()
     :restart => game.restart()
+    :mute => sound.toggle()
     :help => {
       game.pause()
       @shows_help = true

@@ -3,6 +3,7 @@ import icons { Icon }
 import ./commands { Tool }
 import ./game
 import ./nights
+import ./sound
 import ./stars { Stars }
 
 pub view Toolbar() {
@@ -17,6 +18,7 @@ pub view Toolbar() {
         disabled={game.current.phase is :watching | :finished}
       />
       <ToolButton tool={:restart} icon={icons.rotate_ccw}/>
+      <ToolButton tool={:mute} icon={if sound.is_muted { icons.volume_x } else { icons.volume_2 }}/>
       <ToolButton tool={:help} icon={icons.circle_question_mark}/>
     </div>
   </header>

@@ -81,6 +81,15 @@ test "the help pauses the hunt, and keys pressed in it don't reach the game" {
   expect tab.texts(css(".roster li")) == ["Jade next", "Coral hungry"]
 }
 
+test "muting outlasts a reload, and M undoes it" {
+  tab = open_game()
+  tab.click("Mute")
+  tab.reload()
+  expect tab.is_visible("Unmute")
+  tab.press("m")
+  expect tab.is_visible("Mute")
+}
+
 test "the fullest night fits a phone, with the button in reach" {
   tab = open_game()
   choose_night(tab, 7)

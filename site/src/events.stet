@@ -1,0 +1,24 @@
+// What has happened in a hunt between two looks at it.
+import ./hunt { Hunt, Outcome }
+
+// A catch says how many snakes are now fed.
+pub type Event = lunge | miss | meal(Int) | win | loss
+
+pub data Counts { strikes: Int, misses: Int, caught: Int, outcome: Outcome? }
+
+pub fn counts_of(hunt: Hunt) -> Counts {
+  misses = hunt.snakes.sum(snake => snake.misses)
+  Counts { strikes: hunt.strikes, misses, caught: hunt.colony.caught, outcome: hunt.outcome }
+}
+
+pub fn between(before: Counts, after: Counts) -> List<Event> {
+  var events = List<Event>()
+  if after.strikes > before.strikes { events.push(:lunge) }
+  if after.misses > before.misses { events.push(:miss) }
+  if after.caught > before.caught { events.push(:meal(after.caught)) }
+  if before.outcome is none and after.outcome is some(outcome) {
+    events.push(if outcome == :lost { :loss } else { :win })
+  }
+
+  events
+}

@@ -1,0 +1,12 @@
+import ./session
+
+test "the first night's demonstration is a feint, two catches and a win, each reported once" {
+  var demonstration = session.watch(0), heard = List<Event>()
+  for _ in 0..70 {
+    before = counts_of(demonstration.hunt)
+    demonstration.run(0.1)
+    heard.append(between(before, counts_of(demonstration.hunt)))
+  }
+
+  expect heard == [:lunge, :miss, :lunge, :meal(1), :lunge, :meal(2), :win]
+}
