@@ -29,5 +29,5 @@ pub fn advice(hunt: Hunt, outlook: Forecast) -> Cue? {
 
 // A feint has to reach down into the stream, and its fold carries much further forward than back.
 fn can_feint(hunt: Hunt, from: Point, to: Point) -> Bool {
-  from != to and from.y >= hunt.cave.stream.level - 20.0 and -100.0 < to.x - from.x < 350.0
+  from != to and from.y >= hunt.cave.stream.level - 20.0 and -170.0 < to.x - from.x < 350.0
 }

@@ -68,8 +68,8 @@ pub const all: List<Night> = [
       + "Pick the moment, and that bite is also a feint for Orchid.",
     cave: Cave {
       perches: [
-        perch(:jade, 350.0, 360.0), perch(:coral, 520.0, 235.0), perch(:ivory, 740.0, 345.0),
-        perch(:orchid, 900.0, 230.0),
+        perch(:jade, 350.0, 360.0), perch(:coral, 520.0, 235.0), perch(:ivory, 740.0, 365.0),
+        perch(:orchid, 890.0, 245.0),
       ],
       bats: 840,
       sight: Sight { waterfall: 715.0 },
@@ -78,15 +78,15 @@ pub const all: List<Night> = [
   },
   Night {
     title: "Backwash",
-    lesson: "Alarm runs back up the stream as well as down it. Coral is first in the row, "
-      + "so spend her turn, and let Jade scare the bats behind into her ring.",
+    lesson: "Alarm runs back up the stream as well as down it. Jade is last in the row, "
+      + "so spend the others' turns early, and let her scare bats into the rings behind her.",
     cave: Cave {
       perches: [
-        perch(:coral, 450.0, 262.0), perch(:jade, 540.0, 370.0), perch(:orchid, 720.0, 240.0),
+        perch(:orchid, 560.0, 275.0), perch(:coral, 640.0, 245.0), perch(:jade, 720.0, 360.0),
       ],
       bats: 780,
       stream: Stream { level: 360.0, sway: 40.0 },
-      sight: Sight { range: 170.0 },
+      sight: Sight { range: 220.0 },
     },
     par: 450,
   },

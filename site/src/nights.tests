@@ -59,3 +59,24 @@ test "a catch is forecast exactly when a strike would make one" {
   // The first night's fold has to last long enough for a beginner to hit it.
   expect 45 <= catches < 120
 }
+
+// Has the snake at `feinter` strike at some tick, with the snakes before it passing. It returns how
+// many snakes are fed three seconds later, if each strikes only when it's sure of a bat.
+fn fed_by_one_feint(night: Night, feinter: Int, tick: Int) -> Int {
+  var hunt = Hunt(night.cave)
+  for _ in 0..feinter { expect hunt.strike() }
+  for _ in 0..tick { hunt.advance() }
+  expect hunt.strike()
+  for _ in 0..180 {
+    if forecast.of(hunt).catches { expect hunt.strike() }
+    hunt.advance()
+  }
+
+  hunt.colony.caught
+}
+
+test "the lessons' tricks work: one strike feeds two snakes, for a good part of each swing" {
+  (index, feinter) = each((1, 0), (2, 0), (3, 2), (4, 2))
+  results = List.filled_by(30, i => fed_by_one_feint(all[index], feinter, 400 + 10 * i))
+  expect results.count(fed => fed >= 2) >= 8
+}
