@@ -1,4 +1,5 @@
 // One evening's hunt: a row of snakes taking turns at a colony.
+import ./bat { Danger }
 import ./colony { Colony }
 import ./sight { Sight }
 import ./snake { Perch, Snake, bite_radius }
@@ -64,7 +65,7 @@ pub fn Hunt.next_snake(self) -> Snake? { @snakes[try @next_in_line()] }
 pub fn Hunt.strike(edit self) -> Bool {
   spec next = old @next_in_line()
   claim result == (old @outcome is none and next is some(i) and (old @snakes)[i].stage == :ready)
-  claim if not result { identical(self, old self) }
+  claim if result { @strikes == old @strikes + 1 } else { identical(self, old self) }
   claim if result and next is some(i) { @snakes[i].stage == :lunging and @last_striker == i }
   claim every i, snake in old @snakes { next == i or identical(@snakes[i], snake) }
 
@@ -80,9 +81,11 @@ pub fn Hunt.strike(edit self) -> Bool {
 pub fn Hunt.advance(edit self) {
   claim if old @outcome is not none { @outcome == old @outcome }
   claim if @colony.is_gone() or @colony.caught == @snakes.size { @outcome is not none }
-  claim every i, snake in old @snakes {
-    if snake.is_fed() { @snakes[i].is_fed() }
-  }
+
+  // Each snake moves on by one tick, so none skips its climb, and a fed one stays fed.
+  claim @snakes.size == old @snakes.size
+  claim every i, snake in old @snakes { identical(@snakes[i], snake.advanced(@snakes[i].is_fed())) }
+  claim @strikes == old @strikes and @last_striker == old @last_striker
 
   @ticks += 1
   @move_bats()
@@ -98,8 +101,19 @@ pub fn Hunt.advance(edit self) {
 fn Hunt.move_bats(edit self) {
   released = @colony.size - @colony.inside
   if released * ticks_per_second < @ticks * bats_per_second { @colony.release(@cave.stream) }
-  @colony.fly(@cave.sight, @snakes.filter_map(snake => snake.danger()))
+  @colony.fly(@cave.sight, dangers_of(@snakes))
   @colony.see_off()
+}
+
+fn dangers_of(snakes: [Snake]) -> List<Danger> {
+  // The only danger is the head of a snake that's lunging.
+  claim every danger in result {
+    any snake in snakes {
+      snake.stage == :lunging and identical(danger.head, snake.head())
+    }
+  }
+
+  snakes.filter_map(snake => snake.danger())
 }
 
 fn Hunt.move_snake(edit self, index: Int) {

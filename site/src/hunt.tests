@@ -1,3 +1,6 @@
+import random
+import ./bat { Bat }
+import ./nights
 import ./world { Point }
 
 fn cave_with(targets: [(F64, F64)], level: F64 = 330.0, waterfall: F64? = none) -> Cave {
@@ -77,4 +80,39 @@ test "24 bats leave the cave each second" {
   var hunt = Hunt(cave_with([(400.0, 330.0)]))
   hunt.wait(60)
   expect hunt.colony.flying.size == 24 and hunt.colony.inside == 11
+}
+
+// This judges sight and nearness for itself, so that it doesn't share the rules' mistakes.
+fn has_cause_to_swerve(bat: Bat, hunt: Hunt) -> Bool {
+  eye = bat.position()
+  sees_lunge = hunt.snakes.any(snake => {
+    head = snake.head()
+    is_hidden = hunt.cave.sight.waterfall is some(x) and min(eye.x, head.x) < x < max(eye.x, head.x)
+    is_near = (head.x - eye.x).hypot(head.y - eye.y) < hunt.cave.sight.range + 0.001
+    snake.stage == :lunging and is_near and not is_hidden and eye.x - head.x <= 30.0
+  })
+
+  sees_lunge or hunt.colony.flying.any(other => {
+    gap = other.position() - eye
+    other.is_startled() and gap.x.hypot(gap.y) < 40.001
+  })
+}
+
+test "on every night, however the button is pressed, each swerve has a cause" {
+  (night, seed) = (nights.all[each(0..nights.all.size)], each(0..3))
+  var hunt = Hunt(night.cave), rng = random.new(seed), swerves = 0
+  while hunt.outcome is none {
+    if rng.below(40) == 0 { _ = hunt.strike() }
+    before = copy hunt
+    hunt.advance()
+    for bat in hunt.colony.flying {
+      if bat.alarm?.ticks != 0 { continue }
+      expect before.colony.flying.any(
+        earlier => earlier.course.advanced() == bat.course and has_cause_to_swerve(earlier, before)
+      )
+      swerves += 1
+    }
+  }
+
+  expect swerves > 0
 }
