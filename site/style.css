@@ -25,8 +25,14 @@ main {
   color: #f4eefc;
 }
 
+dialog { background: var(--ledge) }
 h2 { font-family: var(--font-heading) }
 
 @media (max-width: 44rem) {
   main { align-content: start }
+}
+
+/* On a phone that's held sideways, the controls go beside the picture. */
+@media (max-height: 32rem) and (orientation: landscape) {
+  main { grid-template-columns: minmax(0, 1fr) 13.5rem; column-gap: 1rem; align-content: start }
 }

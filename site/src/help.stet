@@ -4,7 +4,8 @@ import ./commands
 
 pub view Help() {
   <dialog.Dialog aria-label="The rules of the hunt" on.close={commands.close_help()}>
-    <h2>"Feed every snake before the cave empties"</h2>
+    // The focus starts here, so that a short screen isn't scrolled down to the button.
+    <h2 tabindex="-1" autofocus>"Feed every snake before the cave empties"</h2>
     <ul>
       <li>
         <b>"One button."</b>

@@ -26,8 +26,9 @@ fn perch(species: Species, x: F64, y: F64) -> Perch { Perch { species, target: P
 pub const all: List<Night> = [
   Night {
     title: "The Feint",
-    lesson: "Calm bats dodge, so miss on purpose. Strike while the stream runs above Jade's ring, "
-      + "and it folds up into Coral's. Then feed Jade a pale pup, which is too slow to dodge.",
+    lesson: "Feed both snakes before the cave empties. Calm bats dodge, so miss on purpose: strike "
+      + "while the stream runs above Jade's ring, and it folds up into Coral's. "
+      + "Then feed Jade a pale pup, which is too slow to dodge.",
     cave: Cave {
       perches: [perch(:jade, 470.0, 360.0), perch(:coral, 660.0, 240.0)],
       bats: 900,

@@ -28,7 +28,7 @@ li { margin: 0 }
 .lesson { flex: 1 }
 .lesson h2 { margin: 0; font-size: 1.35rem }
 .lesson small { margin-right: 0.3rem; color: var(--gold); font-size: 1em; font-weight: 400 }
-.lesson p { max-width: 38rem; margin: 0.2rem 0 0; color: var(--dim); font-size: 0.95rem }
+.lesson p { max-width: 46rem; margin: 0.2rem 0 0; color: var(--dim); font-size: 0.9rem }
 
 .roster { gap: 0.3rem }
 
@@ -75,5 +75,17 @@ button.resting { background: var(--ledge); color: var(--dim) }
 }
 
 @media (max-width: 44rem) {
+  .tally li { min-width: 5.6rem; font-size: 0.75rem }
   .tally .total { margin-left: 0; text-align: left }
+}
+
+@media (max-height: 32rem) and (orientation: landscape) {
+  .controls { grid-area: 2 / 2 / 4; flex-direction: column; gap: 0.5rem; padding-block: 0 0.5rem }
+  .lesson h2 { font-size: 1.05rem }
+  .lesson p, .roster, .tally { font-size: 0.75rem }
+  .tally li { min-width: 5.2rem }
+  .roster { width: 100%; gap: 0.1rem; font-size: 0.65rem }
+  .roster li { min-width: 0 }
+  .roster small { font-size: 0.55rem }
+  button { width: 100%; height: 5.5rem }
 }

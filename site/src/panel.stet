@@ -39,7 +39,7 @@ view Roster() {
     for i, snake in game.current.hunt.snakes key i {
       state = state_of(game.current.hunt, i)
       <li
-        class.next={game.current.hunt.next_in_line() == i}
+        class.next={has_turn(game.current.hunt, i)}
         class.fed={snake.is_fed()}
         style.color={snake.perch.species.skin}
       >
@@ -49,12 +49,16 @@ view Roster() {
   </ol>
 }
 
+fn has_turn(hunt: Hunt, index: Int) -> Bool {
+  hunt.outcome is none and hunt.next_in_line() == index
+}
+
 fn state_of(hunt: Hunt, index: Int) -> Literal {
   match hunt.snakes[index].stage {
     :fed => "fed"
     :lunging => "lunging"
     :climbing => "climbing"
-    :ready => if hunt.outcome is none and hunt.next_in_line() == index { "next" } else { "hungry" }
+    :ready => if has_turn(hunt, index) { "next" } else { "hungry" }
   }
 }
 
@@ -85,7 +89,7 @@ fn is_resting(session: Session) -> Bool {
 fn label(session: Session) -> Text {
   match session.action() {
     :start => "Start the hunt"
-    :strike if is_resting(session) => "Climbing back…"
+    :strike if session.hunt.next_snake()?.stage == :climbing => "Climbing back…"
     :strike => session.cue()?.words else "Strike"
     :resume => "Resume"
     :wait => "The hunt is over"

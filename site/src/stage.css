@@ -1,7 +1,7 @@
 .stage {
   position: relative;
   justify-self: center;
-  width: min(100%, max(100dvh - 15rem, min(100dvh - 4rem, 22rem)) * 1200 / 620);
+  width: min(100%, (100dvh - 15rem) * 1200 / 620);
   user-select: none;
 }
 
@@ -22,7 +22,7 @@ canvas {
   inset: auto auto 3% 1.5%;
   margin: 0;
   color: var(--dim);
-  font-size: 0.75rem;
+  font-size: clamp(0.55rem, 1.2vw, 0.8rem);
   letter-spacing: 0.18em;
   text-transform: uppercase;
 }
@@ -39,6 +39,10 @@ canvas {
   translate: -50% -50%;
 }
 
+/* The result holds back for a moment, so that it doesn't cover the last catch. */
+.result { animation: appear 0.4s 0.7s backwards }
+@keyframes appear { from { opacity: 0 } }
+
 .award { font-size: clamp(1.3rem, 3.5vw, 2.6rem); letter-spacing: 0.1em }
 .banner h2 { margin: 0; font-size: clamp(1.2rem, 3vw, 2.1rem) }
 .banner p { margin: 0.3rem 0 0; color: var(--dim) }
@@ -46,4 +50,8 @@ canvas {
 @media (max-width: 44rem) {
   .stage { width: calc(100% + 2rem) }
   canvas { border-radius: 0 }
+}
+
+@media (max-height: 32rem) and (orientation: landscape) {
+  .stage { width: min(100%, (100dvh - 6.5rem) * 1200 / 620) }
 }

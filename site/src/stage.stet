@@ -24,7 +24,7 @@ view Banner() {
     <div class="banner"><h2>"Paused"</h2></div>
   } else if game.current.phase == :finished {
     hunt = game.current.hunt
-    <div class="banner">
+    <div class="banner result">
       if hunt.outcome is some(:won(to_spare)) {
         night = game.current.night()
         <div class="award"><Stars earned={night.stars_for(to_spare)}/></div>

@@ -25,7 +25,13 @@ nav small { font-size: 0.65rem }
 
 @media (max-width: 58rem) {
   header { flex-wrap: wrap; column-gap: 0 }
-  h1 { font-size: clamp(1rem, 4.8vw, 1.7rem) }
+  h1 { font-size: clamp(0.8rem, 4.6vw, 1.7rem) }
   nav { order: 1; width: 100% }
   nav button { flex: 1; min-width: 0 }
+}
+
+@media (max-height: 32rem) and (orientation: landscape) {
+  header { grid-column: 1 / -1; flex-wrap: nowrap; column-gap: 0.6rem }
+  h1 { font-size: 1.1rem }
+  nav { order: 0; width: auto; min-width: 0 }
 }

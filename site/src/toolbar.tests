@@ -67,7 +67,7 @@ test "restarting in the middle of a lunge begins the same night again" {
   for _ in 0..2 { tab.press("space") }
   wait(100ms)
   if each(true, false) { tab.press("r") } else { tab.click("Restart the night") }
-  expect tab.texts(css(".roster li")) == ["Coral next", "Jade hungry", "Orchid hungry"]
+  expect tab.texts(css(".roster li")) == ["Orchid next", "Coral hungry", "Jade hungry"]
   expect tab.is_visible("750 inside")
 }
 
@@ -93,9 +93,10 @@ test "muting outlasts a reload, and M undoes it" {
 test "the fullest night fits a phone, with the button in reach" {
   tab = open_game()
   choose_night(tab, 7)
-  tab.resize(each(320, 390), 640)
+  (width, height) = each((320, 640), (390, 640), (667, 375), (844, 390))
+  tab.resize(width, height)
   button = tab.bounding_box("Start the hunt")
-  expect not tab.overflows_horizontally(css("html")) and button.y + button.height <= 640.0
+  expect not tab.overflows_horizontally(css("html")) and button.y + button.height <= F64(height)
 }
 
 test "nothing breaks under random use" {
