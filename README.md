@@ -42,7 +42,7 @@ These are only tested.
 - That a hunt hands the colony the right sight and dangers. Random hunts on every night check each swerve for a cause.
 - That a miss folds the stream toward or away from the next snake, and that the forecast behind the arrow and the coach is right.
 - That every night can be won with three stars, and that hammering the button seldom wins.
-- The page: its controls, pausing, counts, stars, saving and fit on a phone, and pixels of the snakes, rings, arrow and waterfall.
+- The page: its controls, pausing, counts, stars, saving and fit on a phone, and pixels of the bats, snakes, rings, arrow and waterfall.
 
 The rest of the picture has only been looked at. Tests cover which events call for a sound, but not how they sound.
 

@@ -17,6 +17,7 @@ test "the page opens on a demonstration, which gives way to the hunt" {
 }
 
 test "each way of pressing the button makes exactly one snake lunge" {
+  set_time_limit(2m)
   tab = start_hunt()
   match each("space", "enter", "button", "picture") {
     "button" => tab.click("Strike")
@@ -69,6 +70,9 @@ test "hiding the tab pauses the hunt until it's resumed" {
   wait(1s)
   expect not tab.is_visible("Paused")
   expect tally(tab)[..2] == ["846 inside", "54 flying"]
+  whole = tab.bounding_box(css(".bar")).width
+  shares = ["inside", "flying"].map(part => tab.bounding_box(css(".bar .{part}")).width / whole)
+  expect shares[0].is_near(0.94, 0.001) and shares[1].is_near(0.06, 0.001)
 }
 
 test "a hunt with no strikes ends with every bat gone, and can be tried again" {

@@ -1,5 +1,8 @@
 import test_tabs { BrowserTab, css, wait }
 import ./helpers { choose_night, open_game, start_hunt }
+import ./bat { Bat }
+import ./hunt { Hunt }
+import ./nights
 
 with test_tabs
 
@@ -61,4 +64,40 @@ test "the fourth night's waterfall is drawn just before Ivory, and on no other n
     is_bluer = blue_at(tab, 695.0, 460.0) > blue_at(tab, 725.0, 460.0) + 25
     expect is_bluer == (number == 4)
   }
+}
+
+// Whether a bat is clear of the throat, the snakes and every other bat.
+fn is_in_the_clear(bat: Bat, hunt: Hunt) -> Bool {
+  here = bat.position()
+  crowd = hunt.colony.flying.count(other => {
+    other.position().distance_to(here) < (if other.is_pup { 26.0 } else { 17.0 })
+  })
+
+  here.x > 170.0
+    and (crowd == 1 or bat.is_pup)
+    and hunt.snakes.all(snake => (snake.head().x - here.x).abs() > 35.0)
+}
+
+test "bats are drawn where the rules have them: dark if calm, gold if startled, pale if pups" {
+  set_time_limit(2m)
+  tab = open_game()
+  tab.resize(1600, 1100)
+  choose_night(tab, 3)
+  tab.press("space")
+  wait(3s)
+  tab.press("space")
+  wait(500ms)
+
+  var hunt = Hunt(nights.all[2].cave), colors = Set<Text>()
+  for _ in 0..75 + 180 { hunt.advance() }
+  expect hunt.strike()
+  for _ in 0..30 { hunt.advance() }
+  for bat in hunt.colony.flying {
+    if not is_in_the_clear(bat, hunt) { continue }
+    color = if bat.is_pup { "#e2f8ff" } else if bat.is_startled() { "#ffce4a" } else { "#150e22" }
+    expect color_at(tab, bat.position().x, bat.position().y) == color
+    colors.add(color)
+  }
+
+  expect colors.size == 3
 }

@@ -35,6 +35,15 @@ test "a win earns stars, which join another tab's and outlast a reload" {
   expect stars_shown(tab) == [3, 2, 0, 1, 0, 0, 0]
 }
 
+test "a slower win shows its own result beside the best, and doesn't replace it" {
+  set_time_limit(2m)
+  tab = start_hunt()
+  tab.store(:local, "records", `{"best":[[0,777]]}`)
+  follow_the_coach(tab)
+  expect tab.is_visible("It took 3 strikes, with 720 bats to spare.")
+  expect tab.is_visible("Three stars take 600. Your best is 777.")
+}
+
 test "a demonstration's win earns nothing" {
   set_time_limit(2m)
   tab = open_game()

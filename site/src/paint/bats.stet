@@ -68,14 +68,18 @@ fn bank(bat: Bat) -> F64 {
 pub fn draw_silhouette(pen: Pen, flap: F64) {
   tip = Point { x: 13.0 - 2.5 * flap.abs(), y: 8.0 * flap - 1.0 }
   pen.begin_path()
-  for side in [-1.0, 1.0] {
-    pen.move_to(0, -3.5)
-    pen.line_to(1.9 * side, -6)
-    pen.line_to(2.2 * side, -2)
-    pen.quadratic_curve_to(7.0 * side, 0.6 * tip.y - 6.0, tip.x * side, tip.y)
-    pen.quadratic_curve_to(9.0 * side, 0.7 * tip.y, 7.0 * side, 0.55 * tip.y + 3.5)
-    pen.quadratic_curve_to(3.5 * side, 0.25 * tip.y + 1.5, 0, 6)
-  }
+  pen.move_to(0, 6)
 
+  // The outline runs from the tail round the left wing, over the ears, and back round the right.
+  pen.quadratic_curve_to(-3.5, 0.25 * tip.y + 1.5, -7, 0.55 * tip.y + 3.5)
+  pen.quadratic_curve_to(-9, 0.7 * tip.y, -tip.x, tip.y)
+  pen.quadratic_curve_to(-7, 0.6 * tip.y - 6.0, -2.2, -2)
+  pen.line_to(-1.9, -6)
+  pen.line_to(0, -3.5)
+  pen.line_to(1.9, -6)
+  pen.line_to(2.2, -2)
+  pen.quadratic_curve_to(7, 0.6 * tip.y - 6.0, tip.x, tip.y)
+  pen.quadratic_curve_to(9, 0.7 * tip.y, 7, 0.55 * tip.y + 3.5)
+  pen.quadratic_curve_to(3.5, 0.25 * tip.y + 1.5, 0, 6)
   pen.fill()
 }
