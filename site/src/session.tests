@@ -100,3 +100,41 @@ test "whenever the coach says to bite, a strike catches" {
 
   expect promises > 0
 }
+
+// A night as it stands at `now`. Times are in tenths of a second from the press that starts it.
+fn night_at(number: Int, presses: [Int], now: Int) -> Session {
+  var session = play(number - 1)
+  for tenth in 0..now {
+    if presses.has(tenth) { session.press() }
+    session.run(0.1)
+  }
+
+  session
+}
+
+// Whose ring is solid, and which way its arrow points.
+fn ring_at(number: Int, presses: [Int], now: Int) -> Text {
+  session = night_at(number, presses, now)
+  snake = session.hunt.next_snake() else panic("every snake is fed")
+  "{snake.perch.species.title}: {session.outlook.bend?.name else "none"}"
+}
+
+test "just after a feint, the arrow speaks for the next strike alone" {
+  expect ring_at(4, [29], each(31, 32)) == "Coral: down"
+  expect ring_at(3, [50], 51) == "Indigo: up"
+}
+
+test "there's no arrow for a strike that would startle no bat, whatever a feint is doing" {
+  expect ring_at(6, [30], each(31, 32, 33)) == "Coral: none"
+  expect ring_at(4, [10], 11) == "Coral: none"
+}
+
+test "the arrow goes with the greater number, and there's none for a tie" {
+  expect [30, 50, 61].map(now => ring_at(4, [], now)) == ["Jade: up", "Jade: down", "Jade: none"]
+}
+
+test "a feint and a quick follow-up feed Coral on the fourth night" {
+  hunt = night_at(4, [30, 34], 40).hunt
+  expect hunt.snakes.map(snake => snake.stage) == [:climbing, :fed, :ready, :ready]
+  expect hunt.next_in_line() == 2
+}

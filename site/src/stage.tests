@@ -52,6 +52,20 @@ test "the arrow in the ring points the way that a strike would bend the stream" 
   expect color_at(tab, 470.0, 349.0) != "#ffffff" and color_at(tab, 470.0, 371.0) == "#ffffff"
 }
 
+test "just after Jade's feint, Coral's ring shows what her own strike would do" {
+  set_time_limit(2m)
+  (night, feint_at, points_down) = each((4, 2900ms, true), (6, 3000ms, false))
+  tab = open_game()
+  choose_night(tab, night)
+  tab.press("space")
+  wait(feint_at)
+  tab.press("space")
+  wait(200ms)
+  expect color_at(tab, 547.0, 235.0) == coral
+  expect color_at(tab, 520.0, 224.0) != "#ffffff"
+  expect (color_at(tab, 520.0, 246.0) == "#ffffff") == points_down
+}
+
 fn blue_at(tab: BrowserTab, x: F64, y: F64) -> Int {
   color_at(tab, x, y).bytes[5..].parse_digits(16) else panic("not a color")
 }
