@@ -13,9 +13,15 @@ It's written in Stet, whose pages are experimental. It has only been tried in Ch
 
 Press Space or Enter, tap the picture, or use the big button. The snake with the solid ring lunges, and bites inside that ring. If it misses it has to climb back, for a second and a half at first, and longer as it tires.
 
-- **Dark bats** swerve from a lunge that they see: up if they're above the ring, and down if they're below it. The arrow in the ring shows which way most will go.
+- **Dark bats** swerve from a lunge that they see: up if they're above the ring, and down if they're below it.
 - **Gold bats** are in the middle of a swerve, and can't dodge again.
 - **Pale pups** are too slow to dodge. They feed a snake that has nobody left to feint for it.
+
+The arrow in the solid ring speaks only for the strike that the button would make now, whatever other snakes have just done. The coach and the demonstrations go by it too.
+
+- It counts the bats that this strike would startle, whether they see the lunge or take its alarm from a neighbor. A bat that would make just the same swerve without it (the same way, as far, and at the same moment) doesn't count, and nor does one that would be caught.
+- It counts them only until the jaws close, a quarter of a second after the press. An alarm can spread further after that, and the arrow doesn't show it.
+- It points the way that more of them go. With a tie, or with no such bat, there's no arrow.
 
 There are seven nights, all open from the start, and each is the same every time. Each opens with a demonstration. On the first two, a coach says when to strike, and time slows when a strike would catch. Bats that are still in the air can be caught after the last has come out, so a night is only lost when those have gone too. Stars go by how many were still inside at the last bite, and the browser keeps your best. P pauses, R restarts, M mutes and ? shows the help.
 

@@ -6,6 +6,7 @@ import ./world { Point }
 pub const neighbor_range = 40.0
 pub const swerve_ticks = 150
 const widest_swerve = 115.0
+const cry_ends_at = 12
 
 // A pup's wings are too weak to get it out of a snake's way.
 const pup_agility = 0.12
@@ -23,7 +24,12 @@ pub table Direction | sign: F64 {
 // A lunging snake. Bats see its head, and flee from the spot that it's lunging at.
 pub data Danger { head: Point, target: Point }
 
-pub data Alarm { direction: Direction, strength: Strength, ticks: Int = 0 }
+// `source` is the target of the lunge that began it, however many bats have passed it on since.
+pub data Alarm { direction: Direction, strength: Strength, source: Point, ticks: Int = 0 }
+
+pub fn Alarm.is_same_swerve(self, other: Alarm) -> Bool {
+  @direction == other.direction and @strength == other.strength and @ticks == other.ticks
+}
 
 // A bat that has just been startled, as its neighbors hear it.
 pub data Cry { position: Point, alarm: Alarm }
@@ -54,15 +60,18 @@ pub fn Bat.cry(self) -> Cry? {
   claim if result is some(cry) { @alarm == cry.alarm and identical(cry.position, @position()) }
 
   alarm = try @alarm
-  if 4 <= alarm.ticks < 12 { Cry { position: @position(), alarm } } else { none }
+  if 4 <= alarm.ticks < cry_ends_at { Cry { position: @position(), alarm } } else { none }
 }
+
+// Whether this bat is crying out, or is about to.
+pub fn Bat.is_spreading_alarm(self) -> Bool { @alarm is some(alarm) and alarm.ticks < cry_ends_at }
 
 // How a bat at `eye` takes a danger, if it can see it.
 pub fn Danger.alarm_at(self, eye: Point, sight: Sight) -> Alarm? {
   if not sight.reaches(eye, @head) { return none }
   direction = if eye.y < @target.y { Direction.up } else { Direction.down }
   strength = (100.0 - (@target.x - eye.x).abs() / 6.0).to_int_clamped(50, 100)
-  Alarm { direction, strength }
+  Alarm { direction, strength, source: @target }
 }
 
 // A neighbor swerves the same way, but less far, so every alarm dies out.
@@ -71,9 +80,11 @@ fn Cry.alarm_at(self, ear: Point) -> Alarm? {
     heard.direction == @alarm.direction and heard.strength < @alarm.strength
   }
 
+  claim if result is some(heard) { identical(heard.source, @alarm.source) }
+
   is_near = ear.distance_to(@position) <= neighbor_range
   if not is_near or @alarm.strength <= 2 * fade_per_bat { return none }
-  Alarm { direction: @alarm.direction, strength: @alarm.strength - fade_per_bat }
+  Alarm { ..@alarm, strength: @alarm.strength - fade_per_bat, ticks: 0 }
 }
 
 fn first_alarm(here: Point, sight: Sight, dangers: [Danger], cries: [Cry]) -> Alarm? {

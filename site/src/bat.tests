@@ -24,17 +24,26 @@ test "a pup hardly swerves at all" {
 
 test "a bat is back on its course by the time that it calms down" {
   expect swerve_after(150, bat_at(500.0, 320.0)).is_near(0.0, 0.001)
-  ending = Bat { ..bat_at(0.0, 0.0), alarm: Alarm { direction: :up, strength: 90, ticks: 150 } }
+  ending = Bat {
+    ..bat_at(0.0, 0.0),
+    alarm: Alarm { direction: :up, strength: 90, source: lunge.target, ticks: 150 },
+  }
+
   expect not ending.flown(Sight {}, [], []).is_startled()
 }
 
 fn alarm_from_cry(x: F64, strength: Strength) -> Alarm? {
-  cry = Cry { position: Point { x, y: 320.0 }, alarm: Alarm { direction: :up, strength, ticks: 5 } }
+  cry = Cry {
+    position: Point { x, y: 320.0 },
+    alarm: Alarm { direction: :up, strength, source: lunge.target, ticks: 5 },
+  }
+
   bat_at(500.0, 320.0).flown(Sight {}, [], [cry]).alarm
 }
 
 test "a neighbor's cry is passed on more weakly, unless it's too far off or too faint" {
-  expect alarm_from_cry(each(470.0, 530.0), 80) == Alarm { direction: :up, strength: 62 }
+  expect alarm_from_cry(each(470.0, 530.0), 80)
+    == Alarm { direction: :up, strength: 62, source: lunge.target }
   expect alarm_from_cry(545.0, 80) is none
   expect alarm_from_cry(530.0, 30) is none
 }

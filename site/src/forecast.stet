@@ -1,9 +1,10 @@
 // What a strike would do if it were made now. It's found by trying one on a copy of the hunt, so it
 // can't disagree with the rules.
-import ./bat { Direction }
+import ./bat { Alarm, Bat, Direction }
 import ./hunt { Hunt }
+import ./world { Point }
 
-// `bend` is the way that most of the bats that it startled would go.
+// `bend` is the way that more of the bats that it startled would be going when the jaws close.
 pub data Forecast { catches: Bool = false, bend: Direction? = none }
 
 pub fn of(hunt: Hunt) -> Forecast {
@@ -12,11 +13,36 @@ pub fn of(hunt: Hunt) -> Forecast {
   if not trial.strike() { return Forecast {} }
   while trial.snakes[index].stage == :lunging { trial.advance() }
 
-  elapsed = trial.ticks - hunt.ticks
-  alarms = trial.colony.flying.filter_map(bat => bat.alarm).filter(alarm => alarm.ticks < elapsed)
+  alarms = alarms_raised(hunt, trial, hunt.snakes[index].perch.target)
   lean = alarms.sum(alarm => alarm.direction.sign)
   Forecast {
     catches: trial.snakes[index].is_fed(),
     bend: if lean < 0.0 { :up } else if lean > 0.0 { :down } else { none },
   }
+}
+
+// The alarms in `trial` that its strike at `target` began, less the swerves that were coming
+// anyway.
+fn alarms_raised(hunt: Hunt, trial: Hunt, target: Point) -> List<Alarm> {
+  elapsed = trial.ticks - hunt.ticks
+  anyway = startled_with_no_strike(hunt, elapsed)
+  trial.colony.flying.filter_map(bat => {
+    alarm = try bat.alarm
+    if alarm.source != target or alarm.ticks >= elapsed { return none }
+    twin = anyway.first_where(other => other.course == bat.course)
+    if twin?.alarm is some(other) and other.is_same_swerve(alarm) { none } else { alarm }
+  })
+}
+
+// The bats that earlier strikes will startle in the next `ticks`, as they'll be at the end of
+// those.
+fn startled_with_no_strike(hunt: Hunt, ticks: Int) -> List<Bat> {
+  // Mostly there's nothing to startle one, which saves playing the hunt a second time.
+  is_stirred = hunt.snakes.any(snake => snake.stage == :lunging)
+    or hunt.colony.flying.any(bat => bat.is_spreading_alarm())
+  if not is_stirred { return [] }
+
+  var left_alone = copy hunt
+  for _ in 0..ticks { left_alone.advance() }
+  left_alone.colony.flying.filter(bat => bat.alarm is some(alarm) and alarm.ticks < ticks)
 }

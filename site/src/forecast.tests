@@ -106,7 +106,11 @@ test "a bat that would make just the same swerve anyway doesn't count" {
 // In each of these, the strike changes how the feint's alarm spreads, by enough to turn the arrow.
 test "a bat that takes a feint's alarm doesn't count, even if the strike changes its swerve" {
   expect_sent(hunt_at(3, [0, 688], 699), down: 1)
-  expect_sent(hunt_at(5, [502], 512), up: 1, down: 1)
+  expect_sent(hunt_at(5, [0, 223], 232), up: 1, down: 1)
+}
+
+test "a bat that starts upward, but is caught, doesn't make a tie" {
+  expect_sent(hunt_at(5, [502], 512), down: 1)
 }
 
 // The gaps between presses are short, so that lunges and their alarms overlap.
