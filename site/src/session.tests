@@ -138,3 +138,15 @@ test "a feint and a quick follow-up feed Coral on the fourth night" {
   expect hunt.snakes.map(snake => snake.stage) == [:climbing, :fed, :ready, :ready]
   expect hunt.next_in_line() == 2
 }
+
+test "the arrow goes as soon as a strike would no longer bend the stream" {
+  var session = night_at(3, [30], 38)
+  session.run(0.05)
+  expect session.outlook.bend == :up
+  session.run(1.0 / 60.0)
+  expect session.outlook.bend is none
+}
+
+test "the gale's bats are already at Jade when the hunt starts, and so is her arrow" {
+  expect ring_at(7, [], 0) == "Jade: down"
+}
