@@ -1,3 +1,5 @@
+import random
+
 fn Session.run_for(edit self, seconds: Int, frames_per_second: Int = 60) {
   for _ in 0..seconds * frames_per_second { @run(1.0 / F64(frames_per_second)) }
 }
@@ -149,4 +151,19 @@ test "the arrow goes as soon as a strike would no longer bend the stream" {
 
 test "the gale's bats are already at Jade when the hunt starts, and so is her arrow" {
   expect ring_at(7, [], 0) == "Jade: down"
+}
+
+test "after any frame or press, the arrow is for the hunt as it stands" (seed: u32) {
+  var rng = random.new(seed)
+  index = rng.below(nights.all.size)
+  var session = if rng.below(4) == 0 {
+    watch(index)
+  } else {
+    night_at(index + 1, [], rng.below(80))
+  }
+
+  for _ in 0..30 {
+    expect session.outlook.bend == forecast.of(session.hunt).bend
+    if rng.below(10) == 0 { session.press() } else { session.run(0.1 * rng.float()) }
+  }
 }
