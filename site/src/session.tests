@@ -167,3 +167,22 @@ test "after any frame or press, the arrow is for the hunt as it stands" (seed: u
     if rng.below(10) == 0 { session.press() } else { session.run(0.1 * rng.float()) }
   }
 }
+
+// How things stand after 15 seconds of the same presses: the hunt's ticks, its strikes, the bats
+// caught, and the sum of the flying bats' heights.
+fn replay(number: Int) -> (Int, Int, Int, Text) {
+  hunt = night_at(number, [30, 34, 41, 49, 72, 74, 93, 101, 132, 134], 150).hunt
+  heights = hunt.colony.flying.sum(bat => bat.position().y)
+  (hunt.ticks, hunt.strikes, hunt.colony.caught, heights.to_fixed(2))
+}
+
+// A night can be learned, so these recorded hunts must not change. The ticks show how time slowed.
+test replay {
+  1 => (909, 6, 1, "62482.14")
+  2 => (891, 7, 1, "59054.05")
+  3 => (966, 9, 1, "54286.29")
+  4 => (948, 8, 3, "56444.99")
+  5 => (957, 9, 2, "61868.47")
+  6 => (957, 9, 2, "56765.70")
+  7 => (957, 10, 2, "43452.84")
+}
