@@ -18,7 +18,7 @@ pub type Session {
   pub readonly index: NightIndex,
   pub readonly phase: Phase,
   pub readonly hunt: Hunt,
-  pub readonly outlook: Forecast = Forecast {},
+  pub readonly outlook: Forecast,
   ticks_owed: F64 = 0.0,
   ticks_since_outcome: Int = 0,
 }
@@ -32,7 +32,7 @@ pub fn play(index: NightIndex) -> Session { begin(index, :playing, 75) }
 fn begin(index: NightIndex, phase: Phase, head_start_ticks: Int) -> Session {
   var hunt = Hunt(nights.all[index].cave)
   for _ in 0..head_start_ticks { hunt.advance() }
-  Session { index, phase, hunt }
+  Session { index, phase, hunt, outlook: Forecast { bend: forecast.of(hunt).bend } }
 }
 
 pub fn Session.night(self) -> read Night { nights.all[@index] }
@@ -76,10 +76,13 @@ pub fn Session.pause(edit self) {
 pub fn Session.run(edit self, seconds: F64) {
   if @phase == :paused { return }
   @ticks_owed += min(seconds, longest_frame_seconds) * F64(ticks_per_second)
+  var is_arrow_current = true
   while @ticks_owed >= @slowness() {
     @ticks_owed -= @slowness()
-    @tick()
+    is_arrow_current = @tick()
   }
+
+  if not is_arrow_current { @outlook.bend = forecast.of(@hunt).bend }
 }
 
 // How far it is from the last tick to the next, from 0 to 1.
@@ -91,14 +94,18 @@ fn Session.slowness(self) -> F64 {
   if has_just_caught or @cue() == :bite { 2.5 } else { 1.0 }
 }
 
-fn Session.tick(edit self) {
+// Returns whether it brought the outlook up to date.
+fn Session.tick(edit self) -> Bool {
   @hunt.advance()
 
-  // A forecast costs 15 ticks' work, so it may lag a little, but never while it promises a catch.
-  if @hunt.ticks % 3 == 0 or @outlook.catches { @outlook = forecast.of(@hunt) }
+  // A forecast costs at least 15 ticks' work, so a chance of a catch may be noticed a little late,
+  // but one is never promised after it has gone.
+  is_looking = @hunt.ticks % 3 == 0 or @outlook.catches
+  if is_looking { @outlook = forecast.of(@hunt) }
   if @hunt.outcome is not none { @ticks_since_outcome += 1 }
   if @phase == :playing and @hunt.outcome is not none { @phase = :finished }
   if @phase == :watching { @demonstrate() }
+  is_looking
 }
 
 fn Session.demonstrate(edit self) {
