@@ -57,7 +57,9 @@ fn Alarm.swerve(self) -> F64 {
 
 // A bat cries out a moment after it's startled, so an alarm travels as a wave.
 pub fn Bat.cry(self) -> Cry? {
-  claim if result is some(cry) { @alarm == cry.alarm and identical(cry.position, @position()) }
+  claim if result is some(cry) {
+    identical(@alarm, some(cry.alarm)) and identical(cry.position, @position())
+  }
 
   alarm = try @alarm
   if 4 <= alarm.ticks < cry_ends_at { Cry { position: @position(), alarm } } else { none }
