@@ -46,7 +46,9 @@ These are only tested.
 
 - The geometry that those rules rest on: distances, the stream's path, the size and direction of a swerve, and that a bat does see what's in plain view.
 - That a hunt hands the colony the right sight and dangers. Random hunts on every night check each swerve for a cause.
-- That a miss folds the stream toward or away from the next snake, and that the forecast behind the arrow and the coach is right.
+- That a miss folds the stream toward or away from the next snake, and that a catch that the coach promises is made.
+- That the arrow keeps its rule, which is compared with a slow model in random hunts, and that it's up to date on every frame.
+- That the same presses at the same moments give the same hunt, by one recording of each night.
 - That every night can be won with three stars, and that hammering the button seldom wins.
 - The page: its controls, pausing, counts, stars, saving and fit on a phone, and pixels of the bats, snakes, rings, arrow and waterfall.
 

@@ -21,8 +21,7 @@ pub fn of(hunt: Hunt) -> Forecast {
   }
 }
 
-// The alarms in `trial` that its strike at `target` began, less the swerves that were coming
-// anyway.
+// The alarms in `trial` that its strike at `target` began, except for swerves that come anyway.
 fn alarms_raised(hunt: Hunt, trial: Hunt, target: Point) -> List<Alarm> {
   elapsed = trial.ticks - hunt.ticks
   anyway = startled_with_no_strike(hunt, elapsed)
@@ -34,8 +33,7 @@ fn alarms_raised(hunt: Hunt, trial: Hunt, target: Point) -> List<Alarm> {
   })
 }
 
-// The bats that earlier strikes will startle in the next `ticks`, as they'll be at the end of
-// those.
+// The bats that earlier strikes will startle in the next `ticks`, as they'll be by then.
 fn startled_with_no_strike(hunt: Hunt, ticks: Int) -> List<Bat> {
   // Mostly there's nothing to startle one, which saves playing the hunt a second time.
   is_stirred = hunt.snakes.any(snake => snake.stage == :lunging)

@@ -125,3 +125,17 @@ test "on any night, whatever other snakes have just done, the arrow agrees with 
     for _ in 0..rng.below(25) { hunt.advance() }
   }
 }
+
+test "the trial with no strike isn't skipped while a feint's alarm is still spreading" {
+  var hunt = hunt_at(6, [], 180), startled_after_the_lunge = 0
+  expect hunt.strike()
+  for _ in 0..60 {
+    was_lunging = hunt.snakes[0].stage == :lunging
+    foreseen = startled_with_no_strike(hunt, 1)
+    hunt.advance()
+    expect foreseen == hunt.colony.flying.filter(bat => bat.alarm?.ticks == 0)
+    if not was_lunging { startled_after_the_lunge += foreseen.size }
+  }
+
+  expect startled_after_the_lunge > 0
+}
