@@ -28,9 +28,16 @@ pub fn Snake.is_biting(self) -> Bool { @stage == :lunging and @ticks >= lunge_ti
 
 // Each miss tires a snake, so that striking wildly costs more time than waiting does.
 pub fn Snake.climb_ticks(self) -> Int {
-  claim result >= 90
+  claim 90 <= result <= 270
+  claim if @misses <= 1 { result == 90 } else { result > 90 }
 
   90 + 30 * (@misses - 1).clamp(0, 6)
+}
+
+pub proof fn climbs_never_shorten(fresh: Snake, tired: Snake) {
+  require 0 <= fresh.misses <= tired.misses
+
+  claim fresh.climb_ticks() <= tired.climb_ticks()
 }
 
 // This snake, one tick later. `has_caught` says how its bite went, if it's biting.
@@ -45,6 +52,19 @@ pub fn Snake.advanced(self, has_caught: Bool) -> Snake {
   // A lunge ends with its one bite, and never starts by itself.
   claim if result.stage == :lunging { @stage == :lunging and not @is_biting() }
   claim result.ticks == (if result.stage == @stage { @ticks + 1 } else { 0 })
+
+  // No snake gets stuck, or leaves a stage early.
+  claim match @stage {
+    :ready => result.stage == :ready
+    :lunging if @ticks < 14 => result.stage == :lunging
+    :lunging => result.stage == (if has_caught { Stage.fed } else { Stage.climbing })
+    :climbing if @ticks + 1 < @climb_ticks() => result.stage == :climbing
+    :climbing => result.stage == :ready
+    :fed => result.stage == :fed
+  }
+
+  claim result.misses == @misses + (if @is_biting() and not has_caught { 1 } else { 0 })
+  claim identical(result.perch, @perch)
 
   if @is_biting() and has_caught {
     Snake { ..self, stage: :fed, ticks: 0 }
@@ -75,6 +95,9 @@ pub fn Snake.head(self) -> Point {
 // A snake that's hanging still, or climbing slowly, looks like a vine.
 pub fn Snake.danger(self) -> Danger? {
   claim (result is not none) == (@stage == :lunging)
+  claim if result is some(danger) {
+    identical(danger.head, @head()) and identical(danger.target, @perch.target)
+  }
 
   if @stage == :lunging { Danger { head: @head(), target: @perch.target } } else { none }
 }
