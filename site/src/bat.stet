@@ -41,6 +41,7 @@ pub fn Bat.is_startled(self) -> Bool { @alarm is not none }
 pub fn Bat.position(self) -> Point {
   // Nothing but an alarm takes a bat off its course.
   claim if @alarm is none { identical(result, @course.position()) }
+  claim identical(result.x, @course.x)
 
   on_course = @course.position()
   alarm = @alarm else return on_course
@@ -57,6 +58,7 @@ fn Alarm.swerve(self) -> F64 {
 
 // A bat cries out a moment after it's startled, so an alarm travels as a wave.
 pub fn Bat.cry(self) -> Cry? {
+  claim (result is not none) == (@alarm is some(alarm) and 4 <= alarm.ticks < 12)
   claim if result is some(cry) {
     identical(@alarm, some(cry.alarm)) and identical(cry.position, @position())
   }
@@ -67,6 +69,23 @@ pub fn Bat.cry(self) -> Cry? {
 
 // Whether this bat is crying out, or is about to.
 pub fn Bat.is_spreading_alarm(self) -> Bool { @alarm is some(alarm) and alarm.ticks < cry_ends_at }
+
+// Whether a bat at `eye` has this alarm from `danger`: up if it's above the ring, and else down.
+pub spec fn Alarm.is_flight_from(self, danger: Danger, eye: Point) -> Bool {
+  (@direction == :up) == (eye.y < danger.target.y)
+    and @strength >= 50
+    and identical(@source, danger.target)
+}
+
+// Whether this is what a neighbor makes of `heard`.
+pub spec fn Alarm.is_echo_of(self, heard: Alarm) -> Bool {
+  @direction == heard.direction and @strength < heard.strength and identical(@source, heard.source)
+}
+
+// Whether a cry is near enough, and loud enough, to startle a calm bat at `ear`.
+pub spec fn Cry.carries_to(self, ear: Point) -> Bool {
+  ear.distance_to(@position) <= 40.0 and @alarm.strength > 36
+}
 
 // How a bat at `eye` takes a danger, if it can see it.
 pub fn Danger.alarm_at(self, eye: Point, sight: Sight) -> Alarm? {
@@ -108,14 +127,33 @@ pub fn Bat.flown(self, sight: Sight, dangers: [Danger], cries: [Cry]) -> Bat {
   claim if result.is_startled() { @is_startled() or sees_danger or hears_cry }
   claim if sees_danger and not @is_startled() { result.is_startled() }
 
+  // A calm bat heeds a danger that it sees, or failing that, a cry that carries to it.
+  claim if @alarm is none and (any cry in cries { cry.carries_to(@position()) }) {
+    result.is_startled()
+  }
+
+  claim if @alarm is none and result.alarm is some(alarm) {
+    alarm.ticks == 0
+      and if sees_danger {
+        any danger in dangers {
+          sight.reaches(@position(), danger.head) and alarm.is_flight_from(danger, @position())
+        }
+      } else {
+        any cry in cries { cry.carries_to(@position()) and alarm.is_echo_of(cry.alarm) }
+      }
+  }
+
   // A bat can't dodge twice: once it has begun a swerve, it has to see that one through.
   claim if @alarm is some(before) and result.alarm is some(after) {
     after.direction == before.direction
       and after.strength == before.strength
       and after.ticks == before.ticks + 1
+      and identical(after.source, before.source)
   }
 
-  claim identical(result.course, @course.advanced())
+  // A swerve lasts two and a half seconds, and then the bat is calm again.
+  claim if @alarm is some(before) { result.is_startled() == (before.ticks < 150) }
+  claim identical(result.course, @course.advanced()) and result.is_pup == @is_pup
 
   alarm: Alarm? = match @alarm {
     none => first_alarm(@position(), sight, dangers, cries)

@@ -47,3 +47,26 @@ test "a neighbor's cry is passed on more weakly, unless it's too far off or too 
   expect alarm_from_cry(545.0, 80) is none
   expect alarm_from_cry(530.0, 30) is none
 }
+
+test "a swerve of any strength goes its own way, smoothly, and no wider than its strength allows" {
+  (direction, strength) = (each(Direction.up, Direction.down), each(1..=100))
+  var widest = 0.0, last = 0.0
+  for ticks in 0..=150 {
+    alarm = Alarm { direction, strength, source: lunge.target, ticks }
+    bat = Bat { ..bat_at(500.0, 320.0), alarm }
+    drop = bat.position().y - bat.course.position().y
+    away = if direction == :up { -drop } else { drop }
+    expect away >= 0.0 and (away - last).abs() < 5.2
+    (widest, last) = (max(widest, away), away)
+  }
+
+  expect widest.is_near(1.15 * F64(strength), 0.001) and last == 0.0
+}
+
+test "the further a bat is from a lunge, the less it swerves, down to half" {
+  strengths = [500.0, 440.0, 350.0, 200.0, 100.0].map(x => {
+    Int(lunge.alarm_at(Point { x, y: 320.0 }, Sight { range: 500.0 })?.strength else 0)
+  })
+
+  expect strengths == [100, 90, 75, 50, 50]
+}

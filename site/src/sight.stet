@@ -15,6 +15,12 @@ pub fn Sight.reaches(self, eye: Point, target: Point) -> Bool {
 
   claim if @waterfall is some(x) and (eye.x < x < target.x or target.x < x < eye.x) { not result }
 
+  // Whatever is in plain view is seen.
+  spec is_past_water = @waterfall is some(x) and (eye.x < x) != (target.x < x)
+  claim if eye.distance_to(target) <= @range and target.x >= eye.x - 30.0 and not is_past_water {
+    result
+  }
+
   if @waterfall is some(x) and (eye.x < x) != (target.x < x) { return false }
   target.x >= eye.x - backward_glance and eye.distance_to(target) <= @range
 }
