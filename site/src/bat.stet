@@ -87,6 +87,10 @@ pub spec fn Cry.carries_to(self, ear: Point) -> Bool {
   ear.distance_to(@position) <= 40.0 and @alarm.strength > 36
 }
 
+pub spec fn Bat.hears(self, neighbor: Bat) -> Bool {
+  neighbor.cry() is some(cry) and cry.carries_to(@position())
+}
+
 // How a bat at `eye` takes a danger, if it can see it.
 pub fn Danger.alarm_at(self, eye: Point, sight: Sight) -> Alarm? {
   if not sight.reaches(eye, @head) { return none }

@@ -22,19 +22,35 @@ pub fn Colony.new(size: Size) -> Colony {
   Colony { size, inside: size }
 }
 
-pub fn Colony.is_gone(self) -> Bool { @inside == 0 and @flying.is_empty() }
+pub fn Colony.is_gone(self) -> Bool {
+  claim result == (@caught + @escaped == @size)
+
+  @inside == 0 and @flying.is_empty()
+}
+
+// The bat that comes out next.
+pub fn Colony.next_bat(self, stream: Stream) -> Bat {
+  claim not result.is_startled() and result.course.x == 30.0
+
+  number = @size - @inside
+  is_pup = number % bats_per_pup == bats_per_pup - 1
+  course = if is_pup { stream.stray_course(number / bats_per_pup) } else { stream.course(number) }
+  Bat { course, is_pup }
+}
 
 // Lets the next bat out of the cave, if there is one.
 pub fn Colony.release(edit self, stream: Stream) {
   claim @size == old @size and @caught == old @caught and @escaped == old @escaped
   claim @inside == max(old @inside - 1, 0)
   claim every i in (old @flying.size)..@flying.size { not @flying[i].is_startled() }
+  claim if old @inside == 0 {
+    identical(self, old self)
+  } else {
+    identical(@flying, old @flying + [old @next_bat(stream)])
+  }
 
   if @inside == 0 { return }
-  number = @size - @inside
-  is_pup = number % bats_per_pup == bats_per_pup - 1
-  course = if is_pup { stream.stray_course(number / bats_per_pup) } else { stream.course(number) }
-  @flying.push(Bat { course, is_pup })
+  @flying.push(@next_bat(stream))
   @inside -= 1
 }
 
@@ -51,6 +67,19 @@ pub fn Colony.fly(edit self, sight: Sight, dangers: [Danger]) {
           other.is_startled() and bat.position().distance_to(other.position()) <= neighbor_range
         })
     }
+  }
+
+  // Either of those does startle a calm bat, if the neighbor is crying out loudly enough.
+  claim every i, bat in old @flying {
+    if (any danger in dangers { sight.reaches(bat.position(), danger.head) })
+        or (any other in old @flying { bat.hears(other) }) {
+      bat.is_startled() or @flying[i].is_startled()
+    }
+  }
+
+  // Each bat flies on by the rules for one bat, and keeps its place in the list.
+  claim every i, bat in old @flying {
+    identical(@flying[i], bat.flown(sight, dangers, (old @flying).filter_map(other => other.cry())))
   }
 
   // A calm colony never panics by itself.
@@ -78,10 +107,27 @@ pub fn Colony.catch_nearest(edit self, jaws: Point, reach: F64) -> Bool {
   claim @caught == old @caught + (if result { 1 } else { 0 })
   claim result == (any bat in old @flying { bat.position().distance_to(jaws) <= reach })
 
+  // The bat that goes is the nearest one in reach, and the others are left as they were.
+  claim if result {
+    any i, bat in old @flying {
+      bat.position().distance_to(jaws) <= reach
+        and is_nearest(bat, old @flying, jaws)
+        and identical(@flying, (old @flying)[..i] + (old @flying)[i + 1..])
+    }
+  } else {
+    identical(self, old self)
+  }
+
   index = nearest(@flying, jaws, reach) else return false
   _ = @flying.remove(index)
   @caught += 1
   true
+}
+
+spec fn is_nearest(bat: Bat, bats: [Bat], jaws: Point) -> Bool {
+  every other in bats {
+    not (other.position().distance_to(jaws) < bat.position().distance_to(jaws))
+  }
 }
 
 fn nearest(bats: [Bat], jaws: Point, reach: F64) -> Int? {
@@ -90,10 +136,15 @@ fn nearest(bats: [Bat], jaws: Point, reach: F64) -> Int? {
     0 <= i < bats.size and bats[i].position().distance_to(jaws) <= reach
   }
 
+  claim if result is some(i) { is_nearest(bats[i], bats, jaws) }
+
   var found: Int? = none, shortest = reach
   for i, bat in bats {
     invariant if found is some(at) {
-      0 <= at < i and bats[at].position().distance_to(jaws) <= shortest <= reach
+      0 <= at < i
+        and bats[at].position().distance_to(jaws) <= shortest <= reach
+        and identical(shortest, bats[at].position().distance_to(jaws))
+        and is_nearest(bats[at], bats[..i], jaws)
     } else {
       identical(shortest, reach)
         and (every at in 0..i { not (bats[at].position().distance_to(jaws) <= reach) })
