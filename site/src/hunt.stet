@@ -26,6 +26,10 @@ pub type Hunt {
   last_striker: Int = -1,
 }
   claim @colony.size == @cave.bats
+  // The snakes hang where the cave has them, and the cave never changes.
+  claim @snakes.size == @cave.perches.size
+  claim every i, snake in @snakes { identical(snake.perch, @cave.perches[i]) }
+  claim every method { identical(@cave, old @cave) }
   // Every bat that's caught has fed one snake.
   claim @colony.caught == @snakes.count(snake => snake.is_fed())
   // A strike catches at most one bat, and none until its lunge is over.
@@ -34,6 +38,11 @@ pub type Hunt {
   claim if @outcome is some(:lost) { @colony.is_gone() and @colony.caught < @snakes.size }
 
 pub fn Hunt.new(cave: Cave) -> Hunt {
+  claim identical(result.cave, cave) and result.colony.inside == cave.bats
+  claim result.ticks == 0 and result.strikes == 0 and result.outcome is none
+  claim every snake in result.snakes { snake.stage == :ready and snake.misses == 0 }
+  claim if not cave.perches.is_empty() { result.next_in_line() == 0 }
+
   Hunt { cave, colony: Colony(cave.bats), snakes: cave.perches.map(perch => Snake { perch }) }
 }
 
@@ -66,8 +75,13 @@ pub fn Hunt.strike(edit self) -> Bool {
   spec next = old @next_in_line()
   claim result == (old @outcome is none and next is some(i) and (old @snakes)[i].stage == :ready)
   claim if result { @strikes == old @strikes + 1 } else { identical(self, old self) }
-  claim if result and next is some(i) { @snakes[i].stage == :lunging and @last_striker == i }
+  claim if result and next is some(i) {
+    identical(@snakes[i], Snake { ..(old @snakes)[i], stage: :lunging, ticks: 0 })
+      and @last_striker == i
+  }
+
   claim every i, snake in old @snakes { next == i or identical(@snakes[i], snake) }
+  claim identical(@colony, old @colony) and @ticks == old @ticks and @outcome == old @outcome
 
   index = @next_in_line() else return false
   if @outcome is not none or @snakes[index].stage != :ready { return false }
@@ -82,10 +96,14 @@ pub fn Hunt.advance(edit self) {
   claim if old @outcome is not none { @outcome == old @outcome }
   claim if @colony.is_gone() or @colony.caught == @snakes.size { @outcome is not none }
 
+  // A win's bats to spare are those that are still inside on the tick of the last bite.
+  claim if old @outcome is none and @outcome is some(:won(to_spare)) { to_spare == @colony.inside }
+
   // Each snake moves on by one tick, so none skips its climb, and a fed one stays fed.
   claim @snakes.size == old @snakes.size
   claim every i, snake in old @snakes { identical(@snakes[i], snake.advanced(@snakes[i].is_fed())) }
   claim @strikes == old @strikes and @last_striker == old @last_striker
+  claim @ticks == old @ticks + 1
 
   @ticks += 1
   @move_bats()
