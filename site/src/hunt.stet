@@ -1,5 +1,5 @@
 // One evening's hunt: a row of snakes taking turns at a colony.
-import ./bat { Danger }
+import ./bat { Alarm, Bat, Danger }
 import ./colony { Colony }
 import ./sight { Sight }
 import ./snake { Perch, Snake, bite_radius }
@@ -91,6 +91,47 @@ pub fn Hunt.strike(edit self) -> Bool {
   true
 }
 
+// The bats that fly in the coming tick. They leave the cave at 24 a second, until it's empty.
+spec fn Hunt.airborne(self) -> [Bat] {
+  is_due = @colony.inside > 0 and (@colony.size - @colony.inside) * 60 < (@ticks + 1) * 24
+  if is_due { @colony.flying + [@colony.next_bat(@cave.stream)] } else { @colony.flying }
+}
+
+// Whether a bat can see a lunging snake by this night's sight, or hears an alarmed neighbor.
+spec fn Hunt.frightens(self, bat: Bat) -> Bool {
+  (any snake in @snakes {
+    snake.stage == :lunging and @cave.sight.reaches(bat.position(), snake.head())
+  }) or (any neighbor in @colony.flying { bat.hears(neighbor) })
+}
+
+// Whether `after` is `before` a tick later. A calm bat swerves if it's frightened, and only then.
+spec fn Hunt.moves(self, before: Bat, after: Bat) -> Bool {
+  identical(after.course, before.course.advanced())
+    and after.is_pup == before.is_pup
+    and match before.alarm {
+      none => after.is_startled() == @frightens(before)
+      some(alarm) if alarm.ticks < 150 =>
+        identical(after.alarm, some(Alarm { ..alarm, ticks: alarm.ticks + 1 }))
+      some(_) => not after.is_startled()
+    }
+}
+
+// Where the coming tick takes those bats, before any escapes or is bitten.
+spec fn Hunt.flown(self) -> [Bat] {
+  claim result.size == @airborne().size
+  claim every i, bat in @airborne() { @moves(bat, result[i]) }
+
+  dangers = @snakes.filter_map(snake => snake.danger())
+  cries = @airborne().filter_map(bat => bat.cry())
+  @airborne().map(bat => bat.flown(@cave.sight, dangers, cries))
+}
+
+proof fn Hunt.has_moved(self, after: Bat) {
+  require is_among(after, @flown())
+
+  claim any before in @airborne() { @moves(before, after) }
+}
+
 // Moves everything on by a tick. The bats keep flying once the hunt has been decided.
 pub fn Hunt.advance(edit self) {
   claim if old @outcome is not none { @outcome == old @outcome }
@@ -105,9 +146,21 @@ pub fn Hunt.advance(edit self) {
   claim @strikes == old @strikes and @last_striker == old @last_striker
   claim @ticks == old @ticks + 1
 
-  @ticks += 1
+  // A bat swerves only from a danger that it can see or an alarmed neighbor, and always from those.
+  claim every after in @colony.flying {
+    any before in old @airborne() { (old self).moves(before, after) }
+  }
+
   @move_bats()
-  for i in 0..@snakes.size { @move_snake(i) }
+  @ticks += 1
+  @move_snakes()
+  prove every after in @colony.flying { is_among(after, old @flown()) }
+  prove every after in @colony.flying {
+    any before in old @airborne() { (old self).moves(before, after) }
+  } by {
+    (old self).has_moved(after)
+  }
+
   if @outcome is not none { return }
   if @colony.caught == @snakes.size {
     @outcome = :won(@colony.inside)
@@ -117,8 +170,10 @@ pub fn Hunt.advance(edit self) {
 }
 
 fn Hunt.move_bats(edit self) {
+  claim identical(@colony.flying, (old @flown()).filter(bat => not bat.course.is_finished()))
+
   released = @colony.size - @colony.inside
-  if released * ticks_per_second < @ticks * bats_per_second { @colony.release(@cave.stream) }
+  if released * ticks_per_second < (@ticks + 1) * bats_per_second { @colony.release(@cave.stream) }
   @colony.fly(@cave.sight, dangers_of(@snakes))
   @colony.see_off()
 }
@@ -134,7 +189,24 @@ fn dangers_of(snakes: [Snake]) -> List<Danger> {
   snakes.filter_map(snake => snake.danger())
 }
 
+spec fn is_among(bat: Bat, bats: [Bat]) -> Bool {
+  any other in bats { identical(other, bat) }
+}
+
+fn Hunt.move_snakes(edit self) {
+  claim every i, snake in old @snakes { identical(@snakes[i], snake.advanced(@snakes[i].is_fed())) }
+  claim every bat in @colony.flying { is_among(bat, old @colony.flying) }
+
+  for i in 0..@snakes.size {
+    invariant every bat in @colony.flying { is_among(bat, old @colony.flying) }
+
+    @move_snake(i)
+  }
+}
+
 fn Hunt.move_snake(edit self, index: Int) {
+  claim every bat in @colony.flying { is_among(bat, old @colony.flying) }
+
   snake = @snakes[index]
   has_caught = snake.is_biting() and @colony.catch_nearest(snake.perch.target, bite_radius)
   @snakes[index] = snake.advanced(has_caught)
