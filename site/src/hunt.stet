@@ -126,10 +126,36 @@ spec fn Hunt.flown(self) -> [Bat] {
   @airborne().map(bat => bat.flown(@cave.sight, dangers, cries))
 }
 
+spec fn is_among(bat: Bat, bats: [Bat]) -> Bool {
+  any other in bats { identical(other, bat) }
+}
+
 proof fn Hunt.has_moved(self, after: Bat) {
   require is_among(after, @flown())
 
   claim any before in @airborne() { @moves(before, after) }
+}
+
+// Those that are still in the picture. The others have escaped.
+spec fn Hunt.within_cave(self) -> [Bat] { @flown().filter(bat => not bat.course.is_finished()) }
+
+// Whether this hunt's bats and snakes are what fair bites leave of `bats` and `snakes`.
+spec fn Hunt.is_after_bites(self, snakes: [Snake], bats: [Bat]) -> Bool {
+  require snakes.size <= @snakes.size
+
+  // A snake is only fed by a bat in its ring, and only misses if there's none left there.
+  (every i, snake in snakes {
+    if @snakes[i].is_fed() {
+      snake.is_fed() or (any bat in bats { snake.snaps_at(bat) })
+    } else {
+      every bat in @colony.flying { not snake.snaps_at(bat) }
+    }
+  })
+    // No bat is taken from anywhere but the ring of a snake that has just been fed.
+    and (every bat in bats {
+      is_among(bat, @colony.flying)
+        or (any i, snake in snakes { snake.snaps_at(bat) and @snakes[i].is_fed() })
+    })
 }
 
 // Moves everything on by a tick. The bats keep flying once the hunt has been decided.
@@ -151,6 +177,13 @@ pub fn Hunt.advance(edit self) {
     any before in old @airborne() { (old self).moves(before, after) }
   }
 
+  // A snake bites inside its ring, where the bats are once they've moved.
+  claim @is_after_bites(old @snakes, old @within_cave())
+
+  // Only the bats that are due come out, and only those that have left the picture escape.
+  claim @colony.inside == old @colony.inside + old @colony.flying.size - (old @airborne()).size
+  claim @colony.escaped == old @colony.escaped + (old @airborne()).size - (old @within_cave()).size
+
   @move_bats()
   @ticks += 1
   @move_snakes()
@@ -170,7 +203,7 @@ pub fn Hunt.advance(edit self) {
 }
 
 fn Hunt.move_bats(edit self) {
-  claim identical(@colony.flying, (old @flown()).filter(bat => not bat.course.is_finished()))
+  claim identical(@colony.flying, old @within_cave())
 
   released = @colony.size - @colony.inside
   if released * ticks_per_second < (@ticks + 1) * bats_per_second { @colony.release(@cave.stream) }
@@ -189,16 +222,14 @@ fn dangers_of(snakes: [Snake]) -> List<Danger> {
   snakes.filter_map(snake => snake.danger())
 }
 
-spec fn is_among(bat: Bat, bats: [Bat]) -> Bool {
-  any other in bats { identical(other, bat) }
-}
-
 fn Hunt.move_snakes(edit self) {
   claim every i, snake in old @snakes { identical(@snakes[i], snake.advanced(@snakes[i].is_fed())) }
   claim every bat in @colony.flying { is_among(bat, old @colony.flying) }
+  claim @is_after_bites(old @snakes, old @colony.flying)
 
   for i in 0..@snakes.size {
     invariant every bat in @colony.flying { is_among(bat, old @colony.flying) }
+    invariant @is_after_bites((old @snakes)[..i], old @colony.flying)
 
     @move_snake(i)
   }
@@ -206,6 +237,17 @@ fn Hunt.move_snakes(edit self) {
 
 fn Hunt.move_snake(edit self, index: Int) {
   claim every bat in @colony.flying { is_among(bat, old @colony.flying) }
+  claim if @snakes[index].is_fed() {
+    (old @snakes)[index].is_fed()
+      or (any bat in old @colony.flying { (old @snakes)[index].snaps_at(bat) })
+  } else {
+    every bat in @colony.flying { not (old @snakes)[index].snaps_at(bat) }
+  }
+
+  claim every bat in old @colony.flying {
+    is_among(bat, @colony.flying)
+      or ((old @snakes)[index].snaps_at(bat) and @snakes[index].is_fed())
+  }
 
   snake = @snakes[index]
   has_caught = snake.is_biting() and @colony.catch_nearest(snake.perch.target, bite_radius)

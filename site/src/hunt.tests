@@ -116,3 +116,33 @@ test "on every night, however the button is pressed, each swerve has a cause" {
 
   expect swerves > 0
 }
+
+// One blind bat meets a snake for each of `drops`, which says how far below the bat its jaws close.
+// They all strike on the same tick.
+fn bites_at_lone_bat(drops: [F64]) -> Hunt {
+  cave = Cave { perches: [], bats: 1, sight: Sight { range: 0.0 } }
+  var unhunted = Hunt(cave)
+  unhunted.wait(215)
+  spot = unhunted.colony.flying[0].position()
+  perches = drops.map(drop => Perch { species: :jade, target: spot + Point { x: 0.0, y: drop } })
+
+  var hunt = Hunt(Cave { ..cave, perches })
+  hunt.wait(200)
+  for _ in drops { expect hunt.strike() }
+  hunt.wait(14)
+  expect hunt.outcome is none
+  hunt.wait(1)
+  hunt
+}
+
+test "a bite takes a bat that's just inside the ring, and not one that's just outside" {
+  side = each(-1.0, 1.0)
+  expect bites_at_lone_bat([26.9 * side]).outcome == :won(0)
+  expect bites_at_lone_bat([27.1 * side]).colony.caught == 0
+}
+
+test "two snakes that close on one bat together don't both eat, and that loses the night" {
+  hunt = bites_at_lone_bat([20.0, 5.0])
+  expect hunt.snakes.map(snake => snake.stage) == [:fed, :climbing]
+  expect hunt.colony.caught == 1 and hunt.outcome == :lost
+}

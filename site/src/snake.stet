@@ -1,5 +1,5 @@
 // One snake, which waits, lunges, and then either swallows or climbs back up.
-import ./bat { Danger }
+import ./bat { Bat, Danger }
 import ./world { Point, ease }
 
 pub const lunge_ticks = 14
@@ -25,6 +25,11 @@ pub data Snake { perch: Perch, stage: Stage = :ready, ticks: Int = 0, misses: In
 pub fn Snake.is_fed(self) -> Bool { @stage == :fed }
 
 pub fn Snake.is_biting(self) -> Bool { @stage == :lunging and @ticks >= lunge_ticks }
+
+// Whether this snake's jaws are closing, with a bat inside its ring.
+pub spec fn Snake.snaps_at(self, bat: Bat) -> Bool {
+  @is_biting() and bat.position().distance_to(@perch.target) <= 27.0
+}
 
 // Each miss tires a snake, so that striking wildly costs more time than waiting does.
 pub fn Snake.climb_ticks(self) -> Int {

@@ -39,7 +39,12 @@ pub fn Stream.stray_course(self, pups_ahead: Int) -> Course {
 
 pub fn Course.advanced(self) -> Course { Course { ..self, x: @x + @speed * world.seconds(1) } }
 
-pub fn Course.is_finished(self) -> Bool { @x > world.width + 15.0 }
+pub fn Course.is_finished(self) -> Bool {
+  // No bat escapes while it's in the picture, and none lingers far beyond it.
+  claim if result { @x > 1200.0 } else { not (@x > 1215.0) }
+
+  @x > world.width + 15.0
+}
 
 // A course fans out from the throat, runs level under the snakes, and then climbs into the sky.
 pub fn Course.position(self) -> Point {
