@@ -104,12 +104,26 @@ spec fn Hunt.frightens(self, bat: Bat) -> Bool {
   }) or (any neighbor in @colony.flying { bat.hears(neighbor) })
 }
 
+// Whether a new alarm sends a bat away from the ring of a snake that it sees, or else the way that
+// a neighbor went.
+spec fn Hunt.explains(self, alarm: Alarm, bat: Bat) -> Bool {
+  (any snake in @snakes {
+    snake.danger() is some(danger)
+      and @cave.sight.reaches(bat.position(), danger.head)
+      and alarm.is_flight_from(danger, bat.position())
+  })
+    or (any neighbor in @colony.flying {
+      bat.hears(neighbor) and neighbor.alarm is some(heard) and alarm.is_echo_of(heard)
+    })
+}
+
 // Whether `after` is `before` a tick later. A calm bat swerves if it's frightened, and only then.
 spec fn Hunt.moves(self, before: Bat, after: Bat) -> Bool {
   identical(after.course, before.course.advanced())
     and after.is_pup == before.is_pup
     and match before.alarm {
       none => after.is_startled() == @frightens(before)
+        and (if after.alarm is some(alarm) { @explains(alarm, before) })
       some(alarm) if alarm.ticks < 150 =>
         identical(after.alarm, some(Alarm { ..alarm, ticks: alarm.ticks + 1 }))
       some(_) => not after.is_startled()
