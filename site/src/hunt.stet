@@ -46,6 +46,10 @@ pub fn Hunt.new(cave: Cave) -> Hunt {
   Hunt { cave, colony: Colony(cave.bats), snakes: cave.perches.map(perch => Snake { perch }) }
 }
 
+pub spec fn Hunt.is_untouched(self) -> Bool {
+  @strikes == 0 and @outcome is none and (every snake in @snakes { snake.stage == :ready })
+}
+
 // How many places along the row, going round at its end, a snake is from the last one to strike.
 spec fn Hunt.places_to(self, index: Int) -> Int {
   if index > @last_striker { index - @last_striker } else { index - @last_striker + @snakes.size }
@@ -180,9 +184,14 @@ pub fn Hunt.advance(edit self) {
   // A win's bats to spare are those that are still inside on the tick of the last bite.
   claim if old @outcome is none and @outcome is some(:won(to_spare)) { to_spare == @colony.inside }
 
-  // Each snake moves on by one tick, so none skips its climb, and a fed one stays fed.
+  // Each snake moves on by one tick, so none skips its climb or lunges unasked, and a fed one stays
+  // fed.
   claim @snakes.size == old @snakes.size
   claim every i, snake in old @snakes { identical(@snakes[i], snake.advanced(@snakes[i].is_fed())) }
+  claim every i, snake in old @snakes {
+    if snake.stage is :ready | :fed { @snakes[i].stage == snake.stage }
+  }
+
   claim @strikes == old @strikes and @last_striker == old @last_striker
   claim @ticks == old @ticks + 1
 

@@ -5,6 +5,7 @@ import ./snake { Perch, Species }
 import ./stream { Stream }
 import ./world { Point }
 
+// A night has a snake to feed, and more bats than can come out in a session's head start.
 pub data Night {
   title: Text,
   lesson: Text,
@@ -13,7 +14,7 @@ pub data Night {
   par: Int,
   // On a coached night, time slows and the player is told when a strike would catch.
   is_coached: Bool = false,
-}
+} where not cave.perches.is_empty() and cave.bats > 200
 
 pub fn Night.stars_for(self, to_spare: Int) -> Int {
   if to_spare >= @par { 3 } else if to_spare >= @par / 2 { 2 } else { 1 }

@@ -22,16 +22,41 @@ pub type Session {
   ticks_owed: F64 = 0.0,
   ticks_since_outcome: Int = 0,
 }
+  claim identical(@hunt.cave, nights.all[@index].cave)
+  // The player's session is finished exactly when its hunt has been decided.
+  claim if @phase != :watching { (@phase == :finished) == (@hunt.outcome is not none) }
+
+// Whether this is a night that the player has just started, in which no snake has moved.
+spec fn Session.is_fresh_try(self, index: NightIndex) -> Bool {
+  @index == index and @phase == :playing and @hunt.is_untouched()
+}
 
 // A demonstration opens with the stream already under the snakes.
-pub fn watch(index: NightIndex) -> Session { begin(index, :watching, 200) }
+pub fn watch(index: NightIndex) -> Session {
+  claim result.index == index and result.phase == :watching and result.hunt.is_untouched()
+
+  begin(index, :watching, 200)
+}
 
 // A player gets a moment to see the first bats coming.
-pub fn play(index: NightIndex) -> Session { begin(index, :playing, 75) }
+pub fn play(index: NightIndex) -> Session {
+  claim result.is_fresh_try(index)
+
+  begin(index, :playing, 75)
+}
 
 fn begin(index: NightIndex, phase: Phase, head_start_ticks: Int) -> Session {
+  require phase != :finished, head_start_ticks <= 200
+
+  claim result.index == index and result.phase == phase and result.hunt.is_untouched()
+
   var hunt = Hunt(nights.all[index].cave)
-  for _ in 0..head_start_ticks { hunt.advance() }
+  for tick in 0..head_start_ticks {
+    invariant hunt.is_untouched() and hunt.colony.inside >= hunt.cave.bats - tick
+
+    hunt.advance()
+  }
+
   Session { index, phase, hunt, outlook: Forecast { bend: forecast.of(hunt).bend } }
 }
 
@@ -59,6 +84,31 @@ pub fn Session.action(self) -> Action {
 }
 
 pub fn Session.press(edit self) {
+  // In play, a press makes one strike if the next snake is ready, and otherwise none.
+  spec is_ready = old @hunt.next_snake() is some(snake) and snake.stage == :ready
+  claim if old @phase == :playing {
+    @hunt.strikes == old @hunt.strikes + (if is_ready { 1 } else { 0 })
+      and @hunt.ticks == old @hunt.ticks
+      and identical(@hunt.colony, old @hunt.colony)
+      and @phase == :playing
+      and @index == old @index
+  }
+
+  // No other press is a strike.
+  claim if old @phase == :paused { identical(self, Session { ..old self, phase: :playing }) }
+  claim if old @phase == :watching { @is_fresh_try(old @index) }
+
+  // A result stays for a second. Then a win leads to the next night, if there's one.
+  claim if old @phase == :finished {
+    if old @ticks_since_outcome < 60 {
+      identical(self, old self)
+    } else if old @hunt.outcome is some(:won(_)) and old @index + 1 < nights.all.size {
+      @index == old @index + 1 and @phase == :watching
+    } else {
+      @is_fresh_try(old @index)
+    }
+  }
+
   match @action() {
     :start | :retry => self = play(@index)
     :strike => @strike()
@@ -69,15 +119,35 @@ pub fn Session.press(edit self) {
 }
 
 pub fn Session.pause(edit self) {
+  claim @phase == (if old @phase == :playing { Phase.paused } else { old @phase })
+  claim identical(@hunt, old @hunt) and @index == old @index
+
   if @phase == :playing { @phase = :paused }
+}
+
+// What time alone may do. It never strikes for the player, changes their result or the night, or
+// makes a demonstration their own hunt.
+spec fn Session.is_later_than(self, earlier: Session) -> Bool {
+  @index == earlier.index
+    and (@phase == earlier.phase or (earlier.phase == :playing and @phase == :finished))
+    and (if earlier.phase != :watching {
+      @hunt.strikes == earlier.hunt.strikes and @hunt.ticks >= earlier.hunt.ticks
+    })
+    and (if earlier.phase == :finished { @hunt.outcome == earlier.hunt.outcome })
 }
 
 // Lets some real time go by.
 pub fn Session.run(edit self, seconds: F64) {
+  // A paused hunt stands still.
+  claim if old @phase == :paused { identical(self, old self) }
+  claim @is_later_than(old self)
+
   if @phase == :paused { return }
   @ticks_owed += min(seconds, longest_frame_seconds) * F64(ticks_per_second)
   var is_arrow_current = true
   while @ticks_owed >= @slowness() {
+    invariant @is_later_than(old self)
+
     @ticks_owed -= @slowness()
     is_arrow_current = @tick()
   }
@@ -96,6 +166,10 @@ fn Session.slowness(self) -> F64 {
 
 // Returns whether it brought the outlook up to date.
 fn Session.tick(edit self) -> Bool {
+  require @phase != :paused
+
+  claim @is_later_than(old self)
+
   @hunt.advance()
 
   // A forecast costs at least 15 ticks' work, so a chance of a catch may be noticed a little late,

@@ -73,9 +73,11 @@ test "a late press doesn't skip the result, and a later one goes on to the next 
 }
 
 test "the last night has none to go on to" {
-  var session = Session { ..won_session(), index: nights.all.size - 1 }
+  var demonstration = watch(nights.all.size - 1)
+  while demonstration.hunt.outcome is none { demonstration.run(0.02) }
+  var session = Session { ..demonstration, phase: :finished }
   session.run_for(2)
-  expect session.action() == :retry
+  expect session.hunt.outcome is some(:won(_)) and session.action() == :retry
 }
 
 test "a lost night is tried again" {
@@ -165,6 +167,38 @@ test "after any frame or press, the arrow is for the hunt as it stands" (seed: u
   for _ in 0..30 {
     expect session.outlook.bend == forecast.of(session.hunt).bend
     if rng.below(10) == 0 { session.press() } else { session.run(0.1 * rng.float()) }
+  }
+}
+
+type Step = press | pause | frame(milliseconds: u8) | second
+
+// The model is a bare hunt, which is struck on the ticks when the session was pressed.
+test "however frames and pauses fall, a session's hunt is the one that its presses make" (
+  index: NightIndex,
+  steps: List<Step>,
+) {
+  var session = play(index), model = Hunt(nights.all[index].cave), is_paused = false
+  for _ in 0..75 { model.advance() }
+  for step in steps {
+    match step {
+      :press => {
+        session.press()
+        if not is_paused { _ = model.strike() }
+        is_paused = false
+      }
+      :pause => {
+        session.pause()
+        is_paused = true
+      }
+      :frame(milliseconds) => session.run(F64(milliseconds) / 1000.0)
+      :second => session.run_for(1, frames_per_second: 10)
+    }
+
+    // Slowed time is still at least 24 ticks a second.
+    if step == :second and not is_paused { expect 23 <= session.hunt.ticks - model.ticks <= 62 }
+    while not is_paused and model.ticks < session.hunt.ticks { model.advance() }
+    expect session.hunt == model and (session.phase == :paused) == is_paused
+    if model.outcome is not none { break }
   }
 }
 
