@@ -25,6 +25,14 @@ pub type Session {
   claim identical(@hunt.cave, nights.all[@index].cave)
   // The player's session is finished exactly when its hunt has been decided.
   claim if @phase != :watching { (@phase == :finished) == (@hunt.outcome is not none) }
+  // The coach never promises a catch after the chance has gone.
+  claim if @outlook.catches { forecast.of(@hunt).catches }
+  // The arrow is for the hunt as it stands, except between the ticks of one frame.
+  claim every method except [tick] {
+    if old @is_arrow_current() { @is_arrow_current() }
+  }
+
+spec fn Session.is_arrow_current(self) -> Bool { @outlook.bend == forecast.of(@hunt).bend }
 
 // Whether this is a night that the player has just started, in which no snake has moved.
 spec fn Session.is_fresh_try(self, index: NightIndex) -> Bool {
@@ -34,6 +42,7 @@ spec fn Session.is_fresh_try(self, index: NightIndex) -> Bool {
 // A demonstration opens with the stream already under the snakes.
 pub fn watch(index: NightIndex) -> Session {
   claim result.index == index and result.phase == :watching and result.hunt.is_untouched()
+  claim result.is_arrow_current()
 
   begin(index, :watching, 200)
 }
@@ -41,6 +50,7 @@ pub fn watch(index: NightIndex) -> Session {
 // A player gets a moment to see the first bats coming.
 pub fn play(index: NightIndex) -> Session {
   claim result.is_fresh_try(index)
+  claim result.is_arrow_current()
 
   begin(index, :playing, 75)
 }
@@ -66,6 +76,9 @@ pub fn Session.next_night(self) -> NightIndex? { NightIndex.of(@index + 1) }
 
 // Why the player should press the button now, if they should, and the night is a coached one.
 pub fn Session.cue(self) -> Cue? {
+  claim if result is not none { @night().is_coached }
+  claim if result == :bite { forecast.of(@hunt).catches }
+
   if @night().is_coached { instinct.advice(@hunt, @outlook) } else { none }
 }
 
@@ -147,6 +160,7 @@ pub fn Session.run(edit self, seconds: F64) {
   var is_arrow_current = true
   while @ticks_owed >= @slowness() {
     invariant @is_later_than(old self)
+    invariant if is_arrow_current and old @is_arrow_current() { @is_arrow_current() }
 
     @ticks_owed -= @slowness()
     is_arrow_current = @tick()
@@ -169,6 +183,7 @@ fn Session.tick(edit self) -> Bool {
   require @phase != :paused
 
   claim @is_later_than(old self)
+  claim if result { @is_arrow_current() }
 
   @hunt.advance()
 
