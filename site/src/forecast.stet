@@ -2,16 +2,29 @@
 // can't disagree with the rules.
 import ./bat { Alarm, Bat, Direction }
 import ./hunt { Hunt }
+import ./snake { Snake }
 import ./world { Point }
 
 // `bend` is the way that more of the bats that it startled would be going when the jaws close.
 pub data Forecast { catches: Bool = false, bend: Direction? = none }
 
 pub fn of(hunt: Hunt) -> Forecast {
+  // Nothing is foretold of a strike that can't be made.
+  claim if result != Forecast {} {
+    hunt.outcome is none and hunt.next_snake() is some(snake) and snake.stage == :ready
+  }
+
+  // The trial lunge comes to an end, so a forecast can't hang the page.
+  claim terminates
+
   index = hunt.next_in_line() else return Forecast {}
   var trial = copy hunt
   if not trial.strike() { return Forecast {} }
-  while trial.snakes[index].stage == :lunging { trial.advance() }
+  while trial.snakes[index].stage == :lunging {
+    decreases ticks_to_bite(trial.snakes[index])
+
+    trial.advance()
+  }
 
   alarms = alarms_raised(hunt, trial, hunt.snakes[index].perch.target)
   lean = alarms.sum(alarm => alarm.direction.sign)
@@ -19,6 +32,10 @@ pub fn of(hunt: Hunt) -> Forecast {
     catches: trial.snakes[index].is_fed(),
     bend: if lean < 0.0 { :up } else if lean > 0.0 { :down } else { none },
   }
+}
+
+spec fn ticks_to_bite(snake: Snake) -> Int {
+  if snake.stage == :lunging { max(15 - snake.ticks, 1) } else { 0 }
 }
 
 // The alarms in `trial` that its strike at `target` began, except for swerves that come anyway.

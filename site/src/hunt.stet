@@ -192,6 +192,17 @@ pub fn Hunt.advance(edit self) {
     if snake.stage is :ready | :fed { @snakes[i].stage == snake.stage }
   }
 
+  // The jaws close on the fifteenth tick of a lunge.
+  claim every i, snake in old @snakes {
+    if snake.stage == :lunging {
+      if snake.ticks < 14 {
+        @snakes[i].stage == :lunging and @snakes[i].ticks == snake.ticks + 1
+      } else {
+        @snakes[i].stage is :fed | :climbing
+      }
+    }
+  }
+
   claim @strikes == old @strikes and @last_striker == old @last_striker
   claim @ticks == old @ticks + 1
 

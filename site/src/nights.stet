@@ -17,7 +17,15 @@ pub data Night {
 } where not cave.perches.is_empty() and cave.bats > 200
 
 pub fn Night.stars_for(self, to_spare: Int) -> Int {
+  claim 1 <= result <= 3 and (result == 3) == (to_spare >= @par)
+
   if to_spare >= @par { 3 } else if to_spare >= @par / 2 { 2 } else { 1 }
+}
+
+pub proof fn a_quicker_win_never_earns_less(night: Night, slow: Int, quick: Int) {
+  require slow <= quick
+
+  claim night.stars_for(slow) <= night.stars_for(quick)
 }
 
 pub type NightIndex = Int where 0 <= it < all.size
