@@ -3,8 +3,12 @@ import ./commands
 import ./game
 import ./help { Help }
 import ./panel { Controls, Tally }
+import ./sound
 import ./stage { Stage }
 import ./toolbar { Toolbar }
+
+// Nothing is saved but a win that the player has just earned, and the choice to mute.
+claim never uses Storage.set except [game.save_win, sound.toggle]
 
 view Page() {
   <main

@@ -3,7 +3,7 @@ import storage
 import ./events { Counts }
 import ./nights { NightIndex }
 import ./records { Records }
-import ./session
+import ./session { Session }
 import ./sound
 
 pub var current = session.watch(0)
@@ -12,17 +12,24 @@ live saved = storage.slot("records", Records {})
 pub live records = @saved.value
 
 pub fn run(seconds: F64) {
+  claim if old @current.phase == :paused { identical(@current, old @current) }
+
   was_playing = @current.phase == :playing
   before = events.counts_of(@current.hunt)
   @current.run(seconds)
 
   // A demonstration is silent, and sets no records.
   if not was_playing { return }
+  if @current.hunt.outcome is some(:won(to_spare)) { save_win(@current.index, to_spare) }
   play_sounds_since(before)
-  if @current.hunt.outcome is some(:won(to_spare)) {
-    index = @current.index
-    @saved.change(it => it.add_win(index, to_spare))
-  }
+}
+
+// Only the hunt that the player has just won can be saved, with its own night and bats to spare.
+fn save_win(index: NightIndex, to_spare: Int) {
+  proved require @current.phase == :finished and @current.index == index
+  proved require @current.hunt.outcome == :won(to_spare)
+
+  @saved.change(it => it.add_win(index, to_spare))
 }
 
 pub fn choose_night(index: NightIndex) {
@@ -31,6 +38,8 @@ pub fn choose_night(index: NightIndex) {
 }
 
 pub fn press() {
+  claim Session.press.calls.size == 1
+
   before = events.counts_of(@current.hunt)
   @current.press()
   play_sounds_since(before)

@@ -44,6 +44,17 @@ test "a slower win shows its own result beside the best, and doesn't replace it"
   expect tab.is_visible("Three stars take 600. Your best is 777.")
 }
 
+test "a win is recorded for its own night, and for no other" {
+  set_time_limit(2m)
+  tab = open_game()
+  choose_night(tab, 2)
+  tab.press("space")
+  follow_the_coach(tab)
+  expect tab.is_visible("Every snake is fed")
+  tab.reload()
+  expect stars_shown(tab) == [0, 3, 0, 0, 0, 0, 0]
+}
+
 test "a demonstration's win earns nothing" {
   set_time_limit(2m)
   tab = open_game()
