@@ -86,6 +86,21 @@ test "a hunt with no strikes ends with every bat gone, and can be tried again" {
   expect tally(tab)[0] == "870 inside" and tab.count(css(".banner")) == 0
 }
 
+test "a lost night counts only the snakes that went hungry, and earns nothing" {
+  set_time_limit(2m)
+  tab = start_hunt()
+  tab.resize(400, 800)
+  while not tab.is_visible("Feint!") { wait(100ms) }
+  tab.press("space")
+  while not tab.is_visible("Now!") { wait(100ms) }
+  tab.press("space")
+  wait(48s)
+  expect roster(tab) == ["Jade hungry", "Coral fed"]
+  expect tab.texts(css(".banner > *")) == ["The cave is empty", "1 snake goes hungry tonight."]
+  expect tally(tab) == ["0 inside", "0 flying", "1 caught", "899 escaped", "900 in all"]
+  expect tab.stored(:local, "records") is none
+}
+
 // Jade's pup is the 108th bat, so it leaves at 4.5 seconds, and it takes 3 more to reach her ring.
 // In those 7.5 seconds, 180 of the 900 have left.
 test "following the coach feeds both snakes, and leads to the next night" {

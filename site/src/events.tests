@@ -10,3 +10,14 @@ test "the first night's demonstration is a feint, two catches and a win, each re
 
   expect heard == [:lunge, :miss, :lunge, :meal(1), :lunge, :meal(2), :win]
 }
+
+test "a night with no strikes has one event, which is its loss" {
+  var night = session.play(6), heard = List<Event>()
+  for _ in 0..450 {
+    before = counts_of(night.hunt)
+    night.run(0.1)
+    heard.append(between(before, counts_of(night.hunt)))
+  }
+
+  expect heard == [:loss]
+}

@@ -17,6 +17,8 @@ var audio: AudioContext? = none
 pub fn toggle() { @muting.set(not @is_muted) }
 
 pub fn play(event: events.Event) {
+  claim if old @is_muted { start never called }
+
   if @is_muted { return }
   if @audio is none and window.supports("AudioContext") { @audio = AudioContext() }
   context = @audio else return

@@ -44,9 +44,22 @@ test "a slower win shows its own result beside the best, and doesn't replace it"
   expect tab.is_visible("Three stars take 600. Your best is 777.")
 }
 
+// Two stars take 300 bats to spare.
+test "a late win shows the stars that it earned, even beside a better record" {
+  set_time_limit(2m)
+  tab = start_hunt()
+  tab.resize(400, 800)  // A small picture is quicker to draw.
+  tab.store(:local, "records", `{"best":[[0,777]]}`)
+  wait(12s)
+  follow_the_coach(tab)
+  expect tab.is_visible("It took 3 strikes, with 253 bats to spare.")
+  expect tab.count(css(".banner .earned")) == 1 and stars_shown(tab)[0] == 3
+}
+
 test "a win is recorded for its own night, and for no other" {
   set_time_limit(2m)
   tab = open_game()
+  tab.resize(400, 800)
   choose_night(tab, 2)
   tab.press("space")
   follow_the_coach(tab)
@@ -79,6 +92,14 @@ test "P and the pause button both stop and resume the hunt, and leave Space to s
   expect not tab.is_visible("Paused")
   tab.press("space")
   expect tab.texts(css(".roster li")) == ["Jade lunging", "Coral next"]
+}
+
+test "holding P down pauses once, and doesn't resume" {
+  tab = start_hunt()
+  tab.key_down("p")
+  tab.key_repeat("p")
+  tab.key_up("p")
+  expect tab.is_visible("Paused")
 }
 
 test "restarting in the middle of a lunge begins the same night again" {
