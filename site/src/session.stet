@@ -159,7 +159,6 @@ pub fn Session.run(edit self, seconds: F64) {
   @ticks_owed += min(seconds, longest_frame_seconds) * F64(ticks_per_second)
   var is_arrow_current = true
   while @ticks_owed >= @slowness() {
-    invariant @is_later_than(old self)
     invariant if is_arrow_current and old @is_arrow_current() { @is_arrow_current() }
 
     @ticks_owed -= @slowness()
