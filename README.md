@@ -27,32 +27,43 @@ There are seven nights, all open from the start, and each is the same every time
 
 ## The rules that it keeps
 
-These are proved, for every input, of calls that return.
+These are proved, for every input, of calls that return. Distances are in a picture that's 1,200 wide, and a tick is a sixtieth of a second.
 
 | Rule | Where |
 |-|-|
 | Bats caught, escaped, inside and flying always total the colony, and no count is negative. | colony.stet |
-| A calm bat is startled only by a danger that it can see, or by a startled bat close by. A calm colony never panics by itself. | colony.stet |
-| A calm bat is always on its course. One that sees a danger is always startled, and it can't start a second swerve during the first. | bat.stet |
-| The only danger is the head of a lunging snake. | hunt.stet |
-| Nothing is seen that's out of range, well behind, or beyond a waterfall. | sight.stet |
-| A bite catches one bat if any is in reach, and otherwise none. There are never more bats caught than strikes made, and there's one fed snake for each. | colony.stet, hunt.stet |
-| The turn goes to the next hungry snake along the row, and never to a fed one. A strike moves only that snake, and works exactly when it's ready and the hunt is still on. | hunt.stet |
-| A snake that misses climbs for at least a second and a half, and a fed one stays fed. | snake.stet, hunt.stet |
-| A hunt is won when every snake is fed, and lost when the last bat has gone with one still hungry. The result then never changes. | hunt.stet |
-| Adding a win to the records never lowers one. | records.stet |
+| Bats come out calm, at 24 a second. One leaves the air only by flying out of the picture, or by being caught. | hunt.stet, colony.stet, stream.stet |
+| On each tick of a hunt, a calm bat swerves exactly when it sees the head of a lunging snake, by that night's sight, or hears a neighbor's cry. So a calm colony never panics by itself. | hunt.stet, colony.stet |
+| A bat sees whatever is in range, unless it's well behind or beyond a waterfall, and nothing else. | sight.stet |
+| A bat cries out just after it's startled. Those within 40 hear it unless it has grown too faint, and pass it on more weakly. | bat.stet |
+| A bat that sees a lunge is sent up if it's above the ring, and otherwise down. One that only hears a cry is sent the way that its neighbor was. | hunt.stet, bat.stet |
+| A calm bat is always on its course. A swerve lasts two and a half seconds, and a second one can't start during it. | bat.stet, hunt.stet |
+| The jaws close a quarter of a second after a strike. The snake is fed only by a bat inside its ring, and misses only if none is left there. No bat is taken from anywhere else. | hunt.stet |
+| A bite takes one bat, the nearest. There are never more bats caught than strikes made, and there's one fed snake for each. | colony.stet, hunt.stet |
+| The first snake starts. The turn goes to the next hungry one along the row, and never to a fed one. A strike moves only that snake, and works exactly when it's ready and the hunt is still on. | hunt.stet |
+| A snake that misses is ready again after its climb, and not before. That takes a second and a half at first, never gets shorter, and is at most four and a half. A fed one stays fed. | snake.stet, hunt.stet |
+| A hunt is won when every snake is fed, with the bats that are inside just then to spare. It's lost when the last bat has gone with one still hungry. The result then never changes. | hunt.stet |
+| In play, a press makes one strike if the next snake is ready, and otherwise none. A press that starts or resumes a hunt makes none, and nor does time passing. | session.stet, game.stet |
+| A paused hunt stands still, and resumes just as it was. | session.stet, game.stet |
+| The player starts each try afresh, in that night's cave, and it finishes exactly when its hunt is decided. A win leads to the next night, if there's one, and a loss to another try. | session.stet |
+| After every frame and press, the arrow is what the forecast gives for the hunt as it stands. The coach says "Now!" only if that forecast is a catch. A forecast always ends. | session.stet, forecast.stet |
+| Adding a win to the records never lowers one, and a record only changes to what that win earned. A win earns one to three stars, three exactly at par or better, and a quicker one never earns fewer. | records.stet, nights.stet |
+| The page saves records only when the player has just won, and never for a demonstration. It saves nothing else but the choice to mute, and starts no sound while muted. | game.stet, app.stet, sound.stet |
 
-These are only tested.
+The claims in game.stet, app.stet and sound.stet also rest on Stet's experimental model of a page.
 
-- The geometry that those rules rest on: distances, the stream's path, the size and direction of a swerve, and that a bat does see what's in plain view.
-- That a hunt hands the colony the right sight and dangers. Random hunts on every night check each swerve for a cause.
-- That a miss folds the stream toward or away from the next snake, and that a catch that the coach promises is made.
-- That the arrow keeps its rule, which is compared with a slow model in random hunts, and that it's up to date on every frame.
-- That the same presses at the same moments give the same hunt, by one recording of each night.
+The proofs stop short of these, which are only tested.
+
+- The geometry that those rules rest on: distances, the stream's path, where a snake's head is, and how far and which way a swerve moves a bat once it has been sent up or down.
+- That a miss folds the stream toward or away from the next snake.
+- That the forecast is right. A catch that the coach promises is made, and the arrow keeps its rule, which is compared with a slow model in random hunts.
+- That time does pass in play, at the same speed on every screen, and that a late press can't skip the result.
+- That the same presses at the same moments give the same hunt, by one recording of each night, and by comparing random sessions with a bare hunt.
 - That every night can be won with three stars, and that hammering the button seldom wins.
-- The page: its controls, pausing, counts, stars, saving and fit on a phone, and pixels of the bats, snakes, rings, arrow and waterfall.
+- That a win does reach the browser's storage, under its own night and with its own count.
+- The page: that one key, click or tap is one press, and its other controls, pausing when the tab is hidden, counts, result, stars and fit on a phone, and pixels of the bats, snakes, rings, arrow and waterfall.
 
-The rest of the picture has only been looked at. Tests cover which events call for a sound, but not how they sound.
+The rest of the picture has only been looked at. Tests cover which events call for a sound, but not that it's played or how it sounds. Nothing checks that the hunt pauses when its window loses the focus, since a test's tab never does.
 
 ## The code
 
