@@ -80,3 +80,20 @@ test "the lessons' tricks work: one strike feeds two snakes, for a good part of 
   results = List.filled_by(30, i => fed_by_one_feint(all[index], feinter, 400 + 10 * i))
   expect results.count(fed => fed >= 2) >= 8
 }
+
+// Jade takes a pup, Indigo misses, and Coral takes a pup too.
+test "on the third night, Indigo can still be fed when she's left until last" {
+  var hunt = Hunt(all[2].cave)
+  for tick in 0..1200 {
+    if tick is 843 | 849 | 867 { expect hunt.strike() }
+    hunt.advance()
+  }
+
+  expect hunt.snakes.map(snake => snake.is_fed()) == [true, false, true]
+  while hunt.outcome is none {
+    if hunt.ticks % 6 == 0 and forecast.of(hunt).catches { expect hunt.strike() }
+    hunt.advance()
+  }
+
+  expect hunt.outcome is some(:won(_))
+}
