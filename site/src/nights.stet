@@ -68,7 +68,7 @@ pub const all: List<Night> = [
         perch(:jade, 400.0, 335.0), perch(:indigo, 560.0, 445.0), perch(:coral, 690.0, 235.0),
       ],
       bats: 840,
-      stream: Stream { level: 340.0 },
+      stream: Stream { level: 340.0, pup_dive: 45.0 },
     },
     par: 450,
   },

@@ -146,7 +146,7 @@ test "a feint and a quick follow-up feed Coral on the fourth night" {
 test "the arrow goes as soon as a strike would no longer bend the stream" {
   var session = night_at(3, [30], 38)
   session.run(0.05)
-  expect session.outlook.bend == :up
+  expect session.outlook.bend == :down
   session.run(1.0 / 60.0)
   expect session.outlook.bend is none
 }
@@ -214,7 +214,7 @@ fn replay(number: Int) -> (Int, Int, Int, Text) {
 test replay {
   1 => (909, 6, 1, "62482.14")
   2 => (891, 7, 1, "59054.05")
-  3 => (966, 9, 1, "54286.29")
+  3 => (966, 9, 1, "54331.29")
   4 => (948, 8, 3, "56444.99")
   5 => (957, 9, 2, "61868.47")
   6 => (957, 9, 2, "56765.70")

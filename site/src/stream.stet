@@ -13,6 +13,8 @@ pub data Stream {
   sway_seconds: F64 = 5.0,
   thickness: F64 = 70.0,
   speed: F64 = 170.0,
+  // The lowest pups fly this much lower still, for a snake that hangs below the stream.
+  pup_dive: F64 = 0.0,
 }
 
 // One bat's way out of the cave, and how far along it the bat is.
@@ -34,7 +36,8 @@ pub fn Stream.course(self, number: Int) -> Course {
 // is passed by one sooner or later.
 pub fn Stream.stray_course(self, pups_ahead: Int) -> Course {
   part = (F64(pups_ahead) * 0.618034).floor_mod(1.0)
-  Course { x: throat.x, level: @level + mix(85.0, -160.0, part), speed: @speed * 0.9 }
+  dive = if part < 0.15 { @pup_dive } else { 0.0 }
+  Course { x: throat.x, level: @level + mix(85.0, -160.0, part) + dive, speed: @speed * 0.9 }
 }
 
 pub fn Course.advanced(self) -> Course { Course { ..self, x: @x + @speed * world.seconds(1) } }
