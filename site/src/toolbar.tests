@@ -94,6 +94,17 @@ test "P and the pause button both stop and resume the hunt, and leave Space to s
   expect tab.texts(css(".roster li")) == ["Jade lunging", "Coral next"]
 }
 
+test "Space still works when a hunt ends with the focus on the pause button" {
+  set_time_limit(2m)
+  tab = start_hunt()
+  tab.resize(400, 800)
+  tab.focus("Pause or resume")
+  wait(48s)
+  expect tab.is_visible("The cave is empty")
+  tab.press("space")
+  expect tab.is_visible("870 inside")
+}
+
 test "holding P down pauses once, and doesn't resume" {
   tab = start_hunt()
   tab.key_down("p")
