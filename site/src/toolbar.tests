@@ -105,6 +105,24 @@ test "Space still works when a hunt ends with the focus on the pause button" {
   expect tab.is_visible("870 inside")
 }
 
+// The focus goes back from the big button, through each tool, to the last night's button.
+test "wherever the focus is when a hunt ends, the next Space does something" {
+  set_time_limit(4m)
+  tab = start_hunt()
+  tab.resize(320, 640)
+  for until_cue in [2400ms, 1000ms, 2800ms] {
+    wait(until_cue)
+    tab.press("space")
+  }
+
+  for _ in 0..each(0..=5) { tab.press("shift+tab") }
+  wait(2s)
+  expect tab.is_visible("On to night 2")
+  tab.press("space")
+  effects = ["Start the hunt", "870 inside", "Unmute", "Back to the cave"]
+  expect effects.count(effect => tab.is_visible(effect)) == 1
+}
+
 test "holding P down pauses once, and doesn't resume" {
   tab = start_hunt()
   tab.key_down("p")
