@@ -7,8 +7,7 @@ import ./sound
 import ./stars { Stars }
 
 pub view Toolbar() {
-  // In here, Space and Enter press whichever button has the focus, and don't strike.
-  <header on.keydown.space={event.stop_propagation()} on.keydown.enter={event.stop_propagation()}>
+  <header on.keydown.space={keep_for_button(event)} on.keydown.enter={keep_for_button(event)}>
     <h1>"Snakes " <i>"at the"</i> " Cave Mouth"</h1>
     <Nights/>
     <div class="tools">
@@ -22,6 +21,12 @@ pub view Toolbar() {
       <ToolButton tool={:help} icon={icons.circle_question_mark}/>
     </div>
   </header>
+}
+
+// In the toolbar, Space and Enter press whichever button has the focus, and don't strike. If that
+// button has been disabled, the key comes to the header itself, and goes on to the game.
+fn keep_for_button(event: KeyEvent) {
+  if not event.target_is_self { event.stop_propagation() }
 }
 
 view Nights() {
