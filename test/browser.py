@@ -130,13 +130,19 @@ class InAHunt(unittest.TestCase):
         self.tab.press(" ")
         self.tab.wait_for("Strike")
 
-    def test_the_picture_comes_back_after_the_browser_wipes_its_canvases(self):
+    def test_the_picture_comes_back_after_the_browser_wipes_any_canvas(self):
         self.tab.press("p")
         self.tab.wait_for("Paused")
-        self.tab.resize(390, 700, 2)
-        before = self.tab.picture()
-        self.tab.run("pens.forEach(wipe)")
-        self.assertTrue(self.tab.picture() == before, "the picture has changed")
+
+        # On the second screen, the canvas has one pixel for each of the world's units.
+        for screen in [(390, 700, 2), (600, 900, 2), (1600, 1100, 1)]:
+            self.tab.resize(*screen)
+            before = self.tab.picture()
+            each_alone = [f"[[...pens][{i}]]" for i in range(self.tab.run("pens.size"))]
+            for wiped in [*each_alone, "pens"]:
+                with self.subTest(screen=screen, wiped=wiped):
+                    self.tab.run(f"{wiped}.forEach(wipe)")
+                    self.assertTrue(self.tab.picture() == before, "the picture has changed")
 
 
 if CHROMIUM:
