@@ -21,6 +21,10 @@ pub type Painter { pen: Pen, backdrop: Pen, backdrop_number: Int? = none }
 
 pub fn Painter.for_canvas(canvas: HTMLCanvasElement) -> Painter? {
   spare = try document.create_element("canvas").as<HTMLCanvasElement>()
+
+  // A browser that loses its graphics memory wipes a canvas and resets its pen. Once the picture
+  // has no width, the next frame fits both canvases to the screen again.
+  for surface in [canvas, spare] { surface.on_contextrestored(_ => canvas.width = 0) }
   Painter { pen: try canvas.get_context("2d"), backdrop: try spare.get_context("2d") }
 }
 
