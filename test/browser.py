@@ -30,6 +30,10 @@ window.wipe = pen => {
   pen.reset();
   pen.canvas.dispatchEvent(new Event("contextrestored"));
 };
+
+// The page's sounds all go at the start of a two-second tape, in place of the speakers.
+window.tape = new OfflineAudioContext(1, 2 * 44100, 44100);
+window.AudioContext = function () { return tape; };
 """
 
 
@@ -104,6 +108,12 @@ class Tab:
             self.run("new Promise(requestAnimationFrame)")
         return self.run("document.querySelector('canvas').toDataURL()")
 
+    def loudest(self):
+        """The peak of all the sounds so far, from 0 to 1."""
+        return self.run(
+            "tape.startRendering().then(it => it.getChannelData(0).reduce((a, b) => Math.max(a, b)))"
+        )
+
     def close(self):
         # Chromium quits when its pipe closes.
         os.close(self.commands)
@@ -129,6 +139,22 @@ class InAHunt(unittest.TestCase):
         self.tab.wait_for("Start the hunt")
         self.tab.press(" ")
         self.tab.wait_for("Strike")
+
+    def test_the_hunt_pauses_when_its_window_loses_the_focus(self):
+        # A frame is a window of its own, and the page stays visible beside it.
+        self.tab.run("document.body.appendChild(document.createElement('iframe')).focus()")
+        self.tab.wait_for("Paused")
+
+    def test_a_strike_is_heard(self):
+        self.tab.press(" ")
+        self.tab.wait_for("climbing")
+        self.assertTrue(0.1 < self.tab.loudest() < 0.5)
+
+    def test_a_muted_strike_is_silent(self):
+        self.tab.press("m")
+        self.tab.press(" ")
+        self.tab.wait_for("climbing")
+        self.assertEqual(self.tab.loudest(), 0)
 
     def test_the_picture_comes_back_after_the_browser_wipes_any_canvas(self):
         self.tab.press("p")
