@@ -169,6 +169,12 @@ test "the fullest night fits a phone, with the button in reach" {
   expect not tab.overflows_horizontally(css("html")) and button.y + button.height <= F64(height)
 }
 
+test "on half of a phone's screen, the picture is still as wide as the window" {
+  tab = open_game()
+  tab.resize(390, 360)
+  expect tab.bounding_box(css("canvas")).width == 390.0
+}
+
 test "nothing breaks under random use" {
   set_time_limit(2m)
   open_game().run_random_steps(40)
