@@ -33,6 +33,6 @@ h2 { font-family: var(--font-heading) }
 }
 
 /* On a phone that's held sideways, the controls go beside the picture. */
-@media (max-height: 32rem) and (orientation: landscape) {
+@media (max-height: 32rem) and (min-width: 35rem) {
   main { grid-template-columns: minmax(0, 1fr) 13.5rem; column-gap: 1rem; align-content: start }
 }

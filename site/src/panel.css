@@ -79,7 +79,7 @@ button.resting { background: var(--ledge); color: var(--dim) }
   .tally .total { margin-left: 0; text-align: left }
 }
 
-@media (max-height: 32rem) and (orientation: landscape) {
+@media (max-height: 32rem) and (min-width: 35rem) {
   .controls { grid-area: 2 / 2 / 4; flex-direction: column; gap: 0.5rem; padding-block: 0 0.5rem }
   .lesson h2 { font-size: 1.05rem }
   .lesson p, .roster, .tally { font-size: 0.75rem }
@@ -88,4 +88,11 @@ button.resting { background: var(--ledge); color: var(--dim) }
   .roster li { min-width: 0 }
   .roster small { font-size: 0.55rem }
   button { width: 100%; height: 5.5rem }
+}
+
+/* With no room beside the picture or below it, the button stays in view, so that giving it the
+   focus doesn't scroll the picture away. */
+@media (max-height: 32rem) and (width < 35rem) {
+  .controls { padding-bottom: 4rem }
+  button { position: fixed; inset: auto 0 0; height: 3rem; border-radius: 0 }
 }

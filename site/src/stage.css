@@ -48,10 +48,10 @@ canvas {
 .banner p { margin: 0.3rem 0 0; color: var(--dim) }
 
 @media (max-width: 44rem) {
-  .stage { width: calc(100% + 2rem) }
+  .stage { width: min(100% + 2rem, max(35rem, (100dvh - 15rem) * 1200 / 620)) }
   canvas { border-radius: 0 }
 }
 
-@media (max-height: 32rem) and (orientation: landscape) {
+@media (max-height: 32rem) and (min-width: 35rem) {
   .stage { width: min(100%, (100dvh - 6.5rem) * 1200 / 620) }
 }

@@ -30,7 +30,7 @@ nav small { font-size: 0.65rem }
   nav button { flex: 1; min-width: 0 }
 }
 
-@media (max-height: 32rem) and (orientation: landscape) {
+@media (max-height: 32rem) and (min-width: 35rem) {
   header { grid-column: 1 / -1; flex-wrap: nowrap; column-gap: 0.6rem }
   h1 { font-size: 1.1rem }
   nav { order: 0; width: auto; min-width: 0 }

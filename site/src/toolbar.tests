@@ -178,11 +178,12 @@ test "on half of a phone's screen, the picture is still as wide as the window" {
 test "in any window from 320 by 256 up, the picture can be seen and each night can be tapped" {
   set_time_limit(2m)
   tab = open_game()
-  choose_night(tab, 7)
   for width in [320, 390, 480, 559, 560, 704, 705, 928, 929, 1280] {
     for height in [256, 360, 512, 513, 800] {
       tab.resize(width, height)
-      expect tab.bounding_box(css("canvas")).width >= 280.0
+      choose_night(tab, 7)  // This gives the big button the focus, which may scroll the page.
+      picture = tab.bounding_box(css("canvas"))
+      expect picture.width >= 280.0 and picture.y >= 0.0
       expect tab.bounding_boxes(css("nav button")).all(button => button.width >= 24.0)
       expect not tab.overflows_horizontally(css("html"))
     }
