@@ -34,9 +34,14 @@ pub type Session {
 
 spec fn Session.is_arrow_current(self) -> Bool { @outlook.bend == forecast.of(@hunt).bend }
 
-// Whether this is a night that the player has just started, in which no snake has moved.
-spec fn Session.is_fresh_try(self, index: NightIndex) -> Bool {
-  @index == index and @phase == :playing and @hunt.is_untouched()
+// Whether this is a night that the player has just started, in which no snake has moved. Every try
+// begins with the same 30 bats out, so that its stars are earned on equal terms.
+pub spec fn Session.is_fresh_try(self, index: NightIndex) -> Bool {
+  @index == index
+    and @phase == :playing
+    and @hunt.is_untouched()
+    and @hunt.ticks == 75
+    and @hunt.colony.inside == @hunt.cave.bats - 30
 }
 
 // A demonstration opens with the stream already under the snakes.
@@ -56,13 +61,16 @@ pub fn play(index: NightIndex) -> Session {
 }
 
 fn begin(index: NightIndex, phase: Phase, head_start_ticks: Int) -> Session {
-  require phase != :finished, head_start_ticks <= 200
+  require phase != :finished, 0 <= head_start_ticks <= 200
 
   claim result.index == index and result.phase == phase and result.hunt.is_untouched()
+  claim result.hunt.ticks == head_start_ticks
+  claim result.hunt.colony.inside == result.hunt.cave.bats - (head_start_ticks * 24 + 59) / 60
 
   var hunt = Hunt(nights.all[index].cave)
   for tick in 0..head_start_ticks {
-    invariant hunt.is_untouched() and hunt.colony.inside >= hunt.cave.bats - tick
+    invariant hunt.is_untouched() and hunt.ticks == tick
+    invariant hunt.colony.inside == hunt.cave.bats - (tick * 24 + 59) / 60
 
     hunt.advance()
   }
