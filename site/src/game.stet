@@ -14,6 +14,10 @@ pub live records = @saved.value
 pub fn run(seconds: F64) {
   claim if old @current.phase == :paused { identical(@current, old @current) }
 
+  // A frame never presses the button for the player, or starts a try for them.
+  claim never uses Session.press
+  claim never uses session.play
+
   was_playing = @current.phase == :playing
   before = events.counts_of(@current.hunt)
   @current.run(seconds)
@@ -29,16 +33,24 @@ fn save_win(index: NightIndex, to_spare: Int) {
   proved require @current.phase == :finished and @current.index == index
   proved require @current.hunt.outcome == :won(to_spare)
 
-  @saved.change(it => it.add_win(index, to_spare))
+  @saved.change(it => {
+    claim Records.add_win.calls.size == 1
+    claim before Records.add_win(_, night, spare) { night == index and spare == to_spare }
+
+    it.add_win(index, to_spare)
+  })
 }
 
 pub fn choose_night(index: NightIndex) {
-  @current = session.watch(index)
+  claim @current.index == index and @current.phase == :watching
+
   Window.focus("the-button")
+  @current = session.watch(index)
 }
 
 pub fn press() {
   claim Session.press.calls.size == 1
+  claim never uses Session.run
 
   before = events.counts_of(@current.hunt)
   @current.press()
@@ -49,9 +61,17 @@ fn play_sounds_since(before: Counts) {
   for event in events.between(before, events.counts_of(@current.hunt)) { sound.play(event) }
 }
 
-pub fn pause() { @current.pause() }
+pub fn pause() {
+  claim @current.phase != :playing and identical(@current.hunt, old @current.hunt)
 
-pub fn restart() { @current = session.play(@current.index) }
+  @current.pause()
+}
+
+pub fn restart() {
+  claim @current.is_fresh_try(old @current.index)
+
+  @current = session.play(@current.index)
+}
 
 // Nobody should lose a night while they're looking at another window.
 task pause_when_away {
