@@ -5,9 +5,18 @@ A one-button game on a 2D canvas. At dusk, hundreds of bats pour out of a cave u
 It's written in Stet, whose pages are experimental. It has only been tried in Chromium.
 
     stet run --watch    # serves it locally, and needs Node 22.15 or later
-    stet test           # the page's tests need Chromium
+    stet test           # the page's tests need Chromium, and with --scripts, Python 3
     stet prove
     stet release        # writes the site to site/dist
+
+## Open questions
+
+The spec doesn't settle these.
+
+- **Is the cave empty when its last bat comes out?** A night can still be won after that, for one star, on a bat that's in the air. It could be lost at once instead.
+- **Should the arrow look further ahead?** It stops counting when the jaws close. On some nights, about one arrow in twenty points the other way from most of the bats once the alarm has finished spreading.
+- **What counts as a press?** Two fingers at once are two presses, and so spend two snakes' turns. Space strikes with Alt held, but with Shift it only works on the focused big button, as it's let go.
+- **Should a demonstration stop for someone who wants less motion?** It can't be paused.
 
 ## How to play
 
@@ -15,13 +24,13 @@ Press Space or Enter, tap the picture, or use the big button. The snake with the
 
 - **Dark bats** swerve from a lunge that they see: up if they're above the ring, and down if they're below it.
 - **Gold bats** are in the middle of a swerve, and can't dodge again.
-- **Pale pups** are too slow to dodge. They feed a snake that has nobody left to feint for it.
+- **Pale pups** are too slow to dodge. They feed a snake that has nobody left to feint for it, though only a few pass through each ring.
 
 The arrow in the solid ring speaks only for the strike that the button would make now, whatever other snakes have just done. The coach and the demonstrations go by it too.
 
 - It counts the bats that this strike would startle, whether they see the lunge or take its alarm from a neighbor. A bat that would make just the same swerve without it (the same way, as far, and at the same moment) doesn't count, and nor does one that would be caught.
 - It counts them only until the jaws close, a quarter of a second after the press. An alarm can spread further after that, and the arrow doesn't show it.
-- It points the way that more of them go. With a tie, or with no such bat, there's no arrow.
+- It points the way that more of them go. With a tie, or with no such bat, there's no arrow. The coach's "Now!" takes its place.
 
 There are seven nights, all open from the start, and each is the same every time. Each opens with a demonstration. On the first two, a coach says when to strike, and time slows when a strike would catch. Bats that are still in the air can be caught after the last has come out, so a night is only lost when those have gone too. Stars go by how many were still inside at the last bite, and the browser keeps your best. P pauses, R restarts, M mutes and ? shows the help.
 
@@ -45,10 +54,10 @@ These are proved, for every input, of calls that return. Distances are in a pict
 | A hunt is won when every snake is fed, with the bats that are inside just then to spare. It's lost when the last bat has gone with one still hungry. The result then never changes. | hunt.stet |
 | In play, a press makes one strike if the next snake is ready, and otherwise none. A press that starts or resumes a hunt makes none, and nor does time passing. | session.stet, game.stet |
 | A paused hunt stands still, and resumes just as it was. | session.stet, game.stet |
-| The player starts each try afresh, in that night's cave, and it finishes exactly when its hunt is decided. A win leads to the next night, if there's one, and a loss to another try. | session.stet |
-| After every frame and press, the arrow is what the forecast gives for the hunt as it stands. The coach says "Now!" only if that forecast is a catch. A forecast always ends. | session.stet, forecast.stet |
+| The player starts each try afresh, in that night's cave with 30 bats out, and it finishes exactly when its hunt is decided. A win leads to the next night, if there's one, and a loss or a restart to another try. | session.stet, game.stet |
+| After every frame and press, the arrow's direction is what the forecast gives for the hunt as it stands. The coach says "Now!" only if that forecast is a catch. A forecast always ends. | session.stet, forecast.stet |
 | Adding a win to the records never lowers one, and a record only changes to what that win earned. A win earns one to three stars, three exactly at par or better, and a quicker one never earns fewer. | records.stet, nights.stet |
-| The page saves records only when the player has just won, and never for a demonstration. It saves nothing else but the choice to mute, and starts no sound while muted. | game.stet, app.stet, sound.stet |
+| The page saves records only when the player has just won, and never for a demonstration. The win that it adds has that night and its bats to spare. It saves nothing else but the choice to mute, and starts no sound while muted. | game.stet, app.stet, sound.stet, package.stet |
 
 The claims in game.stet, app.stet and sound.stet also rest on Stet's experimental model of a page.
 
@@ -59,11 +68,12 @@ The proofs stop short of these, which are only tested.
 - That the forecast is right. A catch that the coach promises is made, and the arrow keeps its rule, which is compared with a slow model in random hunts.
 - That time does pass in play, at the same speed on every screen, and that a late press can't skip the result.
 - That the same presses at the same moments give the same hunt, by one recording of each night, and by comparing random sessions with a bare hunt.
-- That every night can be won with three stars, and that hammering the button seldom wins.
-- That a win does reach the browser's storage, under its own night and with its own count.
-- The page: that one key, click or tap is one press, and its other controls, pausing when the tab is hidden, counts, result, stars and fit on a phone, and pixels of the bats, snakes, rings, arrow and waterfall.
+- That every night can be won with three stars, that any snake that's left until last can feed on a pup, and that hammering the button seldom wins.
+- That a win does reach the browser's storage, and that saving it does nothing else to the records there.
+- The page: that one key, click or tap is one press, and its other controls, pausing when the tab is hidden, counts, result, stars and fit on a phone or in a small window, and pixels of the bats, snakes, rings, arrow and waterfall.
+- In test/browser.py, since a page test can't do them: that the hunt pauses when its window loses the focus, that a strike is heard, and that the picture comes back after the browser wipes a canvas.
 
-The rest of the picture has only been looked at. Tests cover which events call for a sound, but not that it's played or how it sounds. Nothing checks that the hunt pauses when its window loses the focus, since a test's tab never does.
+The rest of the picture has only been looked at. Tests cover which events call for a sound, but not how any of them sounds.
 
 ## The code
 
