@@ -9,18 +9,11 @@ It's written in Stet, whose pages are experimental. It has only been tried in Ch
     stet prove
     stet release        # writes the site to site/dist
 
-## Open questions
-
-The spec doesn't settle these.
-
-- **Is the cave empty when its last bat comes out?** A night can still be won after that, for one star, on a bat that's in the air. It could be lost at once instead.
-- **Should the arrow look further ahead?** It stops counting when the jaws close. On some nights, about one arrow in twenty points the other way from most of the bats once the alarm has finished spreading.
-- **What counts as a press?** Two fingers at once are two presses, and so spend two snakes' turns. Space strikes with Alt held, but with Shift it only works on the focused big button, as it's let go.
-- **Should a demonstration stop for someone who wants less motion?** It can't be paused.
-
 ## How to play
 
 Press Space or Enter, tap the picture, or use the big button. The snake with the solid ring lunges, and bites inside that ring. If it misses it has to climb back, for a second and a half at first, and longer as it tires.
+
+Two fingers at once are two presses, and so spend two snakes' turns. Space strikes with Alt held, but with Shift it only works on the focused big button, as it's let go.
 
 - **Dark bats** swerve from a lunge that they see: up if they're above the ring, and down if they're below it.
 - **Gold bats** are in the middle of a swerve, and can't dodge again.
@@ -29,10 +22,21 @@ Press Space or Enter, tap the picture, or use the big button. The snake with the
 The arrow in the solid ring speaks only for the strike that the button would make now, whatever other snakes have just done. The coach and the demonstrations go by it too.
 
 - It counts the bats that this strike would startle, whether they see the lunge or take its alarm from a neighbor. A bat that would make just the same swerve without it (the same way, as far, and at the same moment) doesn't count, and nor does one that would be caught.
-- It counts them only until the jaws close, a quarter of a second after the press. An alarm can spread further after that, and the arrow doesn't show it.
+- It counts them only until the jaws close, a quarter of a second after the press. An alarm can spread further after that, and the arrow doesn't show it. So on some nights, about one arrow in twenty points the other way from most of the bats once the alarm has finished spreading.
 - It points the way that more of them go. With a tie, or with no such bat, there's no arrow. The coach's "Now!" takes its place.
 
-There are seven nights, all open from the start, and each is the same every time. Each opens with a demonstration. On the first two, a coach says when to strike, and time slows when a strike would catch. Bats that are still in the air can be caught after the last has come out, so a night is only lost when those have gone too. Stars go by how many were still inside at the last bite, and the browser keeps your best. P pauses, R restarts, M mutes and ? shows the help.
+There are seven nights, all open from the start, and each is the same every time. Each opens with a demonstration, which can't be paused, even by someone who wants less motion. On the first two, a coach says when to strike, and time slows when a strike would catch. Bats that are still in the air can be caught after the last has come out, so a night is only lost when those have gone too. Such a win has none to spare, and earns one star. Stars go by how many were still inside at the last bite, and the browser keeps your best. P pauses, R restarts, M mutes and ? shows the help.
+
+## Seasons
+
+A season is ten new caves, and one colony that has to last through them.
+
+- **Opening one.** The Season button draws a number from 1 to 9999, never the one that's open, and so does the big button after a win on night 7. Or type a number beside it, and press Enter. Only digits are taken, with any zeros in front or spaces around them, and anything else is refused with a message. Going to type pauses a hunt, and no typed key reaches the game.
+- **Its caves** have 2, 2, 3, 3, 3, 4, 4, 4, 5 and 5 snakes. The season's number and the night's alone decide where they hang, the stream and the weather. Every season has a clear night, a mist, a gale and a waterfall. No two rings overlap.
+- **Its colony** is 900 bats on the first night, and then the bats that were to spare the night before and 300 newcomers. A night is played by the rules above, starts with 30 bats out, and has no coach or stars.
+- **Every night can be won,** with any colony that can be brought to it. It opens within half a second, on a demonstration that costs no bats, wins, and has a gold bat among its meals.
+- **Its end.** One lost night ends it, and winning the tenth completes it. The big button then starts the same season's first night at once, and Restart does that at any time, so no night can be tried twice in one run. Choosing a night or a season, or reloading, abandons the run.
+- **Its score** is the nights won, and then the bats to spare on the last of them. The browser keeps the best, with its season's number, as soon as each night is won. A tie keeps the earlier one. Seasons and the seven nights never change each other's records.
 
 ## The rules that it keeps
 
