@@ -3,6 +3,7 @@ import ./helpers { choose_night, open_game, start_hunt }
 import ./bat { Bat }
 import ./hunt { Hunt }
 import ./nights
+import ./world { Point }
 
 with test_tabs
 
@@ -114,4 +115,37 @@ test "bats are drawn where the rules have them: dark if calm, gold if startled, 
   }
 
   expect colors.size == 3
+}
+
+// How much light a color gives, from 0 to 1, as WCAG measures it.
+fn luminance(color: Str) -> F64 {
+  [(1, 0.2126), (3, 0.7152), (5, 0.0722)].sum(((at, weight)) => {
+    channel = color.bytes[at..at + 2].parse_digits(16) else panic("not a color")
+    weight * ((F64(channel) / 255.0 + 0.055) / 1.055).pow(2.4)
+  })
+}
+
+// WCAG asks for a contrast of 3 to 1 in a graphic.
+test "on a phone, calm bats stand out against the wall from the first bat to the last" {
+  set_time_limit(2m)
+  tab = open_game()
+  tab.resize(390, 700)
+  choose_night(tab, 3)
+  tab.press("space")
+  seconds = each(1, 34)
+  wait(1s * seconds)
+
+  var hunt = Hunt(nights.all[2].cave), contrasts = List<F64>()
+  for _ in 0..75 + 60 * seconds { hunt.advance() }
+  for x in [130.0, 190.0, 250.0, 310.0] {
+    for y in [270.0, 310.0, 350.0, 390.0, 430.0] {
+      if hunt.colony.flying.any(bat => bat.position().distance_to(Point { x, y }) < 28.0) {
+        continue
+      }
+
+      contrasts.push((luminance(color_at(tab, x, y)) + 0.05) / (luminance("#150e22") + 0.05))
+    }
+  }
+
+  expect contrasts.size >= 8 and contrasts.min() is some(least) and least >= 3.5
 }

@@ -44,14 +44,16 @@ fn arch(depth: Int) -> List<Point> {
   })
 }
 
+// The first snake has to judge dark bats against the wall, so it's lit all evening where they fly.
 pub fn draw_tunnel(pen: Pen, dusk: F64) {
-  lit = rgb(104, 70, 112).toward(rgb(62, 54, 100), dusk)
+  lit = rgb(172, 118, 144).toward(rgb(134, 126, 182), dusk)
   for depth, rib in arches {
     shade = pen.create_linear_gradient(0, 0, 0, height)
-    color = lit.toward(stone, F64(depth) / 6.0)
-    shade.add_color_stop(0, color.toward(stone, 0.7).css())
-    shade.add_color_stop(0.6, color.css())
-    shade.add_color_stop(1, color.toward(stone, 0.5).css())
+    color = lit.toward(stone, F64(depth) / 18.0)
+    shade.add_color_stop(0, color.toward(stone, 0.9).css())
+    shade.add_color_stop(0.42, color.css())
+    shade.add_color_stop(0.74, color.css())
+    shade.add_color_stop(1, color.toward(stone, 0.8).css())
     pen.fill_style = shade
     polygon(pen, rib)
   }
@@ -59,7 +61,7 @@ pub fn draw_tunnel(pen: Pen, dusk: F64) {
 
 pub fn draw_frame(pen: Pen, seconds: F64) {
   // Bats come into being at the throat, so the dark there has to cover them.
-  glow(pen, throat, 130.0, stone, 1.0)
+  glow(pen, throat, 110.0, stone, 1.0)
   for i in 0..9 { draw_creeper(pen, i, seconds) }
   pen.fill_style = stone.css()
   polygon(pen, roof)
