@@ -15,6 +15,8 @@ pub data Stream {
   speed: F64 = 170.0,
   // The lowest pups fly this much lower still, for a snake that hangs below the stream.
   pup_dive: F64 = 0.0,
+  // How far through its swing the stream starts, and the pups through their levels, from 0 to 1.
+  phase: F64 = 0.0,
 }
 
 // One bat's way out of the cave, and how far along it the bat is.
@@ -23,7 +25,7 @@ pub data Course { x: F64, level: F64, speed: F64, flutter_phase: F64 = 0.0 }
 // The course of an adult, which has `number` bats ahead of it.
 pub fn Stream.course(self, number: Int) -> Course {
   leaves_at = F64(number) / F64(bats_per_second)
-  middle = @level + @sway * (tau * leaves_at / @sway_seconds).cos()
+  middle = @level + @sway * (tau * leaves_at / @sway_seconds + tau * @phase).cos()
   Course {
     x: throat.x,
     level: middle + @thickness * (scatter(number, 1) - 0.5),
@@ -35,7 +37,7 @@ pub fn Stream.course(self, number: Int) -> Course {
 // Pups ignore the ripple. Steps of the golden ratio spread their levels evenly, so that every snake
 // is passed by one sooner or later.
 pub fn Stream.stray_course(self, pups_ahead: Int) -> Course {
-  part = (F64(pups_ahead) * 0.618034).floor_mod(1.0)
+  part = (F64(pups_ahead) * 0.618034 + @phase).floor_mod(1.0)
   dive = if part < 0.15 { @pup_dive } else { 0.0 }
   Course { x: throat.x, level: @level + mix(85.0, -160.0, part) + dive, speed: @speed * 0.9 }
 }

@@ -20,3 +20,9 @@ test "any eight pups in a row pass close to every level that a snake might strik
   levels = List.filled_by(8, i => Stream {}.stray_course(first + i).level)
   expect levels.any(other => other.is_near(level, 20.0))
 }
+
+test "a phase moves the stream on in its swing, and the pups to other levels" {
+  stream = Stream { level: 350.0, sway: 50.0, thickness: 0.0, phase: 0.5 }
+  expect stream.course(0).level.is_near(300.0, 0.001)
+  expect stream.stray_course(0).level.is_near(312.5, 0.001)
+}
