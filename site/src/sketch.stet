@@ -1,0 +1,85 @@
+// A hunt whose snakes are hung as it goes along. A snake makes no difference to the bats until it
+// lunges, so its place can be chosen just before its first turn. Only one lunges at a time.
+import ./bat { Danger }
+import ./colony { Colony }
+import ./hunt { Cave }
+import ./plan { Plan }
+import ./snake { Perch, Snake, Species, bite_radius, lunge_ticks }
+import ./stream { Course, Stream, bats_per_second }
+import ./world { Point, ticks_per_second }
+
+const ticks_to_bite = lunge_ticks + 1
+
+// A person needs this long from one press to the next.
+pub const ticks_between_strikes = 24
+
+// A strike on `tick`, by a snake whose ring is at the height `y`.
+pub data Chance { tick: Int, y: F64 }
+
+pub type Sketch { pub readonly plan: Plan, colony: Colony, ticks: Int = 0 }
+
+pub fn Sketch.new(cave: Cave) -> Sketch {
+  Sketch { plan: Plan { cave, strikes: [] }, colony: Colony(cave.bats) }
+}
+
+// Hangs the next snake, has it strike, and waits until the one after it could. Returns whether it
+// caught a bat.
+pub fn Sketch.hang(edit self, species: Species, x: F64, chance: Chance) -> Bool {
+  perch = Perch { species, target: Point { x, y: chance.y.round() } }
+  @plan.cave.perches.push(perch)
+  @plan.strikes.push(chance.tick)
+  @wait_until(chance.tick)
+  for ticks in 0..ticks_to_bite {
+    @advance([Danger { head: Snake { perch, stage: :lunging, ticks }.head(), target: perch.target }])
+  }
+
+  has_caught = @colony.catch_nearest(perch.target, bite_radius)
+  @wait_until(chance.tick + ticks_between_strikes)
+  has_caught
+}
+
+fn Sketch.wait_until(edit self, tick: Int) {
+  while @ticks < tick { @advance([]) }
+}
+
+fn Sketch.advance(edit self, dangers: [Danger]) {
+  if @ticks == leaves_at(@colony.size - @colony.inside) { @colony.release(@plan.cave.stream) }
+  @colony.fly(@plan.cave.sight, dangers)
+  @colony.see_off()
+  @ticks += 1
+}
+
+// The tick on which a bat comes out, if it has `number` bats ahead of it.
+fn leaves_at(number: Int) -> Int { number * ticks_per_second / bats_per_second }
+
+// How long a bat takes to fly on to `x`.
+pub fn ticks_to(x: F64, course: Course) -> Int {
+  seconds = (x - course.x) / course.speed
+  (seconds * F64(ticks_per_second)).round().to_int() else panic("a bat is standing still")
+}
+
+// The chances at the bats in the air that won't be able to dodge as they cross `x`. Those are the
+// pups, and the gold bats that still have some of their swerve to go by then.
+pub fn Sketch.meals_crossing(self, x: F64) -> List<Chance> {
+  @colony.flying.filter_map(bat => {
+    wait = ticks_to(x, bat.course)
+    cannot_dodge = bat.is_pup or (bat.alarm is some(alarm) and alarm.ticks + wait <= 135)
+    if wait < ticks_to_bite or not cannot_dodge { return none }
+    var later = bat
+    for _ in 0..wait { later = later.flown(@plan.cave.sight, [], []) }
+    Chance { tick: @ticks + wait - ticks_to_bite, y: later.position().y }
+  })
+}
+
+// The chances at each of a colony's pups as it crosses `x`. No strike changes those by much.
+pub fn pups_crossing(x: F64, stream: Stream, bats: Size) -> List<Chance> {
+  var colony = Colony(bats), chances = List<Chance>()
+  for number in 0..bats {
+    bat = colony.next_bat(stream)
+    tick = leaves_at(number) + ticks_to(x, bat.course) - ticks_to_bite
+    if bat.is_pup { chances.push(Chance { tick, y: bat.course.level }) }
+    colony.release(stream)
+  }
+
+  chances
+}
