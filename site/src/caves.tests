@@ -1,4 +1,3 @@
-import ./bat { Bat }
 import ./forecast
 import ./hunt { Hunt }
 import ./snake { Perch }

@@ -4,11 +4,11 @@ import ./season { NightNumber, SeasonNumber }
 import ./sight { Sight }
 import ./stream { Stream }
 
-pub table Weather | title: Str  | line: Str {
-  clear           | "Clear"     | "The air is clear, so bats see a strike from far off, and folds are long."
-  mist            | "Mist"      | "In the mist, only the nearest bats see a strike, so folds are short."
-  gale            | "Gale"      | "A gale is at the bats' backs, so they cross a ring in a moment."
-  waterfall       | "Waterfall" | "Bats can't see through the waterfall, so the snake behind it can surprise them."
+pub table Weather | line: Str {
+  clear           | "The air is clear, so bats see a strike from far off, and folds are long."
+  mist            | "In the mist, only the nearest bats see a strike, so folds are short."
+  gale            | "A gale is at the bats' backs, so they cross a ring in a moment."
+  waterfall       | "Bats can't see through the waterfall, so the snake behind it can surprise them."
 }
 
 // The four kinds are dealt like cards, and shuffled again when they run out. No kind comes twice

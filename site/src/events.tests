@@ -1,7 +1,7 @@
 import ./session
 
 test "the first night's demonstration is a feint, two catches and a win, each reported once" {
-  var demonstration = session.watch(0), heard = List<Event>()
+  var demonstration = session.watch(:night(0)), heard = List<Event>()
   for _ in 0..70 {
     before = counts_of(demonstration.hunt)
     demonstration.run(0.1)
@@ -12,7 +12,7 @@ test "the first night's demonstration is a feint, two catches and a win, each re
 }
 
 test "a night with no strikes has one event, which is its loss" {
-  var night = session.play(6), heard = List<Event>()
+  var night = session.play(:night(6)), heard = List<Event>()
   for _ in 0..450 {
     before = counts_of(night.hunt)
     night.run(0.1)

@@ -3,10 +3,11 @@ import storage
 import ./events { Counts }
 import ./nights { NightIndex }
 import ./records { Records }
+import ./season { SeasonNumber }
 import ./session { Session }
 import ./sound
 
-pub var current = session.watch(0)
+pub var current = session.watch(:night(0))
 
 live saved = storage.slot("records", Records {})
 pub live records = @saved.value
@@ -24,13 +25,16 @@ pub fn run(seconds: F64) {
 
   // A demonstration is silent, and sets no records.
   if not was_playing { return }
-  if @current.hunt.outcome is some(:won(to_spare)) { save_win(@current.index, to_spare) }
+  if @current.hunt.outcome is some(:won(to_spare)) and @current.venue is :night(index) {
+    save_win(index, to_spare)
+  }
+
   play_sounds_since(before)
 }
 
 // Only the hunt that the player has just won can be saved, with its own night and bats to spare.
 fn save_win(index: NightIndex, to_spare: Int) {
-  proved require @current.phase == :finished and @current.index == index
+  proved require @current.phase == :finished and @current.venue == :night(index)
   proved require @current.hunt.outcome == :won(to_spare)
 
   @saved.change(it => {
@@ -42,10 +46,10 @@ fn save_win(index: NightIndex, to_spare: Int) {
 }
 
 pub fn choose_night(index: NightIndex) {
-  claim @current.index == index and @current.phase == :watching
+  claim @current.venue == :night(index) and @current.phase == :watching
 
   Window.focus("the-button")
-  @current = session.watch(index)
+  @current = session.watch(:night(index))
 }
 
 pub fn press() {
@@ -53,8 +57,15 @@ pub fn press() {
   claim never uses Session.run
 
   before = events.counts_of(@current.hunt)
-  @current.press()
+  @current.press(draw_season())
   play_sounds_since(before)
+}
+
+fn draw_season() -> SeasonNumber {
+  claim result != @current.venue.season_number()
+
+  open = @current.venue.season_number()
+  season.drawn(Random.below(season.count_besides(open)), open)
 }
 
 fn play_sounds_since(before: Counts) {
@@ -68,9 +79,9 @@ pub fn pause() {
 }
 
 pub fn restart() {
-  claim @current.is_fresh_try(old @current.index)
+  claim @current.is_fresh_try(old @current.venue.restarted())
 
-  @current = session.play(@current.index)
+  @current = session.play(@current.venue.restarted())
 }
 
 // Nobody should lose a night while they're looking at another window.

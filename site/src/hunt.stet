@@ -35,6 +35,7 @@ pub type Hunt {
   // A strike catches at most one bat, and none until its lunge is over.
   claim @colony.caught + @snakes.count(snake => snake.stage == :lunging) <= @strikes
   claim if @outcome is some(:won(_)) { @colony.caught == @snakes.size }
+  claim if @outcome is some(:won(to_spare)) { 0 <= to_spare <= @cave.bats }
   claim if @outcome is some(:lost) { @colony.is_gone() and @colony.caught < @snakes.size }
 
 pub fn Hunt.new(cave: Cave) -> Hunt {

@@ -1,6 +1,9 @@
 // What's under the picture: the count of bats, the night's lesson, the snakes and the one button.
+import ./climate
 import ./game
 import ./hunt { Hunt }
+import ./nights
+import ./season { last_night }
 import ./session { Session }
 
 pub view Tally() {
@@ -25,13 +28,25 @@ pub view Tally() {
 
 pub view Controls() {
   <section class="controls" aria-label="Tonight">
-    <div class="lesson">
-      <h2><small>"Night {game.current.index + 1} "</small>{game.current.night().title}</h2>
-      <p>{game.current.night().lesson}</p>
-    </div>
+    <Lesson/>
     <Roster/>
     <TheButton/>
   </section>
+}
+
+view Lesson() {
+  <div class="lesson">
+    match game.current.venue {
+      :night(index) => {
+        <h2><small>"Night {index + 1} "</small>{nights.all[index].title}</h2>
+        <p>{nights.all[index].lesson}</p>
+      }
+      :season(run) => {
+        <h2><small>"Season {run.season} "</small>"Night {run.night} of {last_night}"</h2>
+        <p>{climate.weather_on(run.season, run.night).line}</p>
+      }
+    }
+  </div>
 }
 
 view Roster() {
@@ -93,7 +108,10 @@ fn label(session: Session) -> Text {
     :strike => session.cue()?.words else "Strike"
     :resume => "Resume"
     :wait => "The hunt is over"
+    :retry if session.venue is :season(_) => "Replay the season"
     :retry => "Hunt again"
-    :go_on(next) => "On to night {next + 1}"
+    :go_on(:night(next)) => "On to night {next + 1}"
+    :go_on(:season(next)) => "On to night {next.night}"
+    :open_season => "On to a season"
   }
 }

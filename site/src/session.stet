@@ -2,7 +2,10 @@
 import ./forecast { Forecast }
 import ./hunt { Hunt }
 import ./instinct { Cue }
-import ./nights { Night, NightIndex }
+import ./nights { NightIndex }
+import ./plan { opening_tick }
+import ./season { Run, SeasonNumber }
+import ./venue { Venue }
 import ./world { ticks_per_second }
 
 // The button is dead for this long after a hunt, so that a late press can't skip the result.
@@ -15,14 +18,16 @@ const longest_frame_seconds = 0.1
 pub type Phase = watching | playing | paused | finished
 
 pub type Session {
-  pub readonly index: NightIndex,
+  pub readonly venue: Venue,
   pub readonly phase: Phase,
   pub readonly hunt: Hunt,
   pub readonly outlook: Forecast,
+  planned_strikes: List<Int>,
   ticks_owed: F64 = 0.0,
   ticks_since_outcome: Int = 0,
 }
-  claim identical(@hunt.cave, nights.all[@index].cave)
+  claim identical(@hunt.cave, @venue.plan().cave)
+  claim identical(@planned_strikes, @venue.plan().strikes)
   // The player's session is finished exactly when its hunt has been decided.
   claim if @phase != :watching { (@phase == :finished) == (@hunt.outcome is not none) }
   // The coach never promises a catch after the chance has gone.
@@ -36,8 +41,8 @@ spec fn Session.is_arrow_current(self) -> Bool { @outlook.bend == forecast.of(@h
 
 // Whether this is a night that the player has just started, in which no snake has moved. Every try
 // begins with the same 30 bats out, so that its stars are earned on equal terms.
-pub spec fn Session.is_fresh_try(self, index: NightIndex) -> Bool {
-  @index == index
+pub spec fn Session.is_fresh_try(self, venue: Venue) -> Bool {
+  @venue == venue
     and @phase == :playing
     and @hunt.is_untouched()
     and @hunt.ticks == 75
@@ -45,29 +50,30 @@ pub spec fn Session.is_fresh_try(self, index: NightIndex) -> Bool {
 }
 
 // A demonstration opens with the stream already under the snakes.
-pub fn watch(index: NightIndex) -> Session {
-  claim result.index == index and result.phase == :watching and result.hunt.is_untouched()
+pub fn watch(venue: Venue) -> Session {
+  claim result.venue == venue and result.phase == :watching and result.hunt.is_untouched()
   claim result.is_arrow_current()
 
-  begin(index, :watching, 200)
+  begin(venue, :watching, opening_tick)
 }
 
 // A player gets a moment to see the first bats coming.
-pub fn play(index: NightIndex) -> Session {
-  claim result.is_fresh_try(index)
+pub fn play(venue: Venue) -> Session {
+  claim result.is_fresh_try(venue)
   claim result.is_arrow_current()
 
-  begin(index, :playing, 75)
+  begin(venue, :playing, 75)
 }
 
-fn begin(index: NightIndex, phase: Phase, head_start_ticks: Int) -> Session {
+fn begin(venue: Venue, phase: Phase, head_start_ticks: Int) -> Session {
   require phase != :finished, 0 <= head_start_ticks <= 200
 
-  claim result.index == index and result.phase == phase and result.hunt.is_untouched()
+  claim result.venue == venue and result.phase == phase and result.hunt.is_untouched()
   claim result.hunt.ticks == head_start_ticks
   claim result.hunt.colony.inside == result.hunt.cave.bats - (head_start_ticks * 24 + 59) / 60
 
-  var hunt = Hunt(nights.all[index].cave)
+  plan = venue.plan()
+  var hunt = Hunt(plan.cave)
   for tick in 0..head_start_ticks {
     invariant hunt.is_untouched() and hunt.ticks == tick
     invariant hunt.colony.inside == hunt.cave.bats - (tick * 24 + 59) / 60
@@ -75,22 +81,19 @@ fn begin(index: NightIndex, phase: Phase, head_start_ticks: Int) -> Session {
     hunt.advance()
   }
 
-  Session { index, phase, hunt, outlook: Forecast { bend: forecast.of(hunt).bend } }
+  outlook = Forecast { bend: forecast.of(hunt).bend }
+  Session { venue, phase, hunt, outlook, planned_strikes: plan.strikes }
 }
-
-pub fn Session.night(self) -> read Night { nights.all[@index] }
-
-pub fn Session.next_night(self) -> NightIndex? { NightIndex.of(@index + 1) }
 
 // Why the player should press the button now, if they should, and the night is a coached one.
 pub fn Session.cue(self) -> Cue? {
-  claim if result is not none { @night().is_coached }
+  claim if result is not none { @venue is :night(index) and nights.all[index].is_coached }
   claim if result == :bite { forecast.of(@hunt).catches }
 
-  if @night().is_coached { instinct.advice(@hunt, @outlook) } else { none }
+  if @venue.is_coached() { instinct.advice(@hunt, @outlook) } else { none }
 }
 
-pub type Action = start | strike | resume | retry | go_on(NightIndex) | wait
+pub type Action = start | strike | resume | retry | go_on(Venue) | open_season | wait
 
 // What the button does just now.
 pub fn Session.action(self) -> Action {
@@ -99,12 +102,43 @@ pub fn Session.action(self) -> Action {
     :playing => :strike
     :paused => :resume
     :finished if @ticks_since_outcome < result_ticks => :wait
-    :finished if @hunt.outcome != :lost and @next_night() is some(next) => :go_on(next)
+    :finished if @hunt.outcome is some(:won(to_spare)) => after_win(@venue, to_spare)
     :finished => :retry
   }
 }
 
-pub fn Session.press(edit self) {
+fn after_win(venue: Venue, to_spare: Int) -> Action {
+  match venue {
+    :night(index) if NightIndex.of(index + 1) is some(next) => :go_on(:night(next))
+    :night(_) => :open_season
+    :season(run) if run.after_win(to_spare) is some(next) => :go_on(:season(next))
+    :season(_) => :retry
+  }
+}
+
+// Whether this is where the button leads from the result of the hunt `ended`.
+spec fn Session.follows(self, ended: Session, drawn: SeasonNumber) -> Bool {
+  match (ended.venue, ended.hunt.outcome) {
+    (:night(6), some(:won(_))) => @is_showing(drawn, 1, 900)
+    (:night(index), some(:won(_))) =>
+      @phase == :watching and @venue is :night(next) and next == index + 1
+    (:season(run), some(:won(to_spare))) if run.night < 10 =>
+      @is_showing(run.season, run.night + 1, to_spare + 300)
+    else => @is_fresh_try(ended.venue.restarted())
+  }
+}
+
+// Whether this is the demonstration of a season's night, with `bats` in all.
+pub spec fn Session.is_showing(self, number: Int, night: Int, bats: Int) -> Bool {
+  @phase == :watching
+    and @hunt.colony.size == bats
+    and @venue is :season(run)
+    and run.season == number
+    and run.night == night
+}
+
+// `drawn` is the season to open, if this press opens one.
+pub fn Session.press(edit self, drawn: SeasonNumber) {
   // In play, a press makes one strike if the next snake is ready, and otherwise none.
   spec is_ready = old @hunt.next_snake() is some(snake) and snake.stage == :ready
   claim if old @phase == :playing {
@@ -112,36 +146,36 @@ pub fn Session.press(edit self) {
       and @hunt.ticks == old @hunt.ticks
       and identical(@hunt.colony, old @hunt.colony)
       and @phase == :playing
-      and @index == old @index
+      and @venue == old @venue
   }
 
   // No other press is a strike.
   claim if old @phase == :paused { identical(self, Session { ..old self, phase: :playing }) }
-  claim if old @phase == :watching { @is_fresh_try(old @index) }
+  claim if old @phase == :watching { @is_fresh_try(old @venue) }
 
-  // A result stays for a second. Then a win leads to the next night, if there's one.
+  // A result stays for a second, and then the button leads on from it.
   claim if old @phase == :finished {
     if old @ticks_since_outcome < 60 {
       identical(self, old self)
-    } else if old @hunt.outcome is some(:won(_)) and old @index + 1 < nights.all.size {
-      @index == old @index + 1 and @phase == :watching
     } else {
-      @is_fresh_try(old @index)
+      @follows(old self, drawn)
     }
   }
 
   match @action() {
-    :start | :retry => self = play(@index)
+    :start => self = play(@venue)
+    :retry => self = play(@venue.restarted())
     :strike => @strike()
     :resume => @phase = :playing
     :go_on(next) => self = watch(next)
+    :open_season => self = watch(:season(Run(drawn)))
     :wait => return
   }
 }
 
 pub fn Session.pause(edit self) {
   claim @phase == (if old @phase == :playing { Phase.paused } else { old @phase })
-  claim identical(@hunt, old @hunt) and @index == old @index
+  claim identical(@hunt, old @hunt) and @venue == old @venue
 
   if @phase == :playing { @phase = :paused }
 }
@@ -149,7 +183,7 @@ pub fn Session.pause(edit self) {
 // What time alone may do. It never strikes for the player, changes their result or the night, or
 // makes a demonstration their own hunt.
 spec fn Session.is_later_than(self, earlier: Session) -> Bool {
-  @index == earlier.index
+  @venue == earlier.venue
     and (@phase == earlier.phase or (earlier.phase == :playing and @phase == :finished))
     and (if earlier.phase != :watching {
       @hunt.strikes == earlier.hunt.strikes and @hunt.ticks >= earlier.hunt.ticks
@@ -206,9 +240,16 @@ fn Session.tick(edit self) -> Bool {
 
 fn Session.demonstrate(edit self) {
   if @ticks_since_outcome > replay_ticks {
-    self = watch(@index)
-  } else if @hunt.ticks % 6 == 0 and instinct.advice(@hunt, @outlook) is not none {
+    self = watch(@venue)
+  } else if @would_strike() {
     @strike()
+  }
+}
+
+fn Session.would_strike(self) -> Bool {
+  match @venue {
+    :night(_) => @hunt.ticks % 6 == 0 and instinct.advice(@hunt, @outlook) is not none
+    :season(_) => @planned_strikes.has(@hunt.ticks)
   }
 }
 

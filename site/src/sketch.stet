@@ -30,7 +30,9 @@ pub fn Sketch.hang(edit self, species: Species, x: F64, chance: Chance) -> Bool 
   @plan.strikes.push(chance.tick)
   @wait_until(chance.tick)
   for ticks in 0..ticks_to_bite {
-    @advance([Danger { head: Snake { perch, stage: :lunging, ticks }.head(), target: perch.target }])
+    @advance([
+      Danger { head: Snake { perch, stage: :lunging, ticks }.head(), target: perch.target },
+    ])
   }
 
   has_caught = @colony.catch_nearest(perch.target, bite_radius)

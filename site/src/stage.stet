@@ -1,6 +1,7 @@
 // The canvas, and the loop that keeps it moving.
 import browser
 import ./game
+import ./nights
 import ./paint/scene { Painter }
 import ./stars { Stars }
 
@@ -26,12 +27,15 @@ view Banner() {
     hunt = game.current.hunt
     <div class="banner result">
       if hunt.outcome is some(:won(to_spare)) {
-        night = game.current.night()
-        <div class="award"><Stars earned={night.stars_for(to_spare)}/></div>
+        if game.current.venue is :night(index) {
+          <div class="award"><Stars earned={nights.all[index].stars_for(to_spare)}/></div>
+        }
         <h2>"Every snake is fed"</h2>
         <p>"It took {hunt.strikes} strikes, with {to_spare.with_noun("bat", "bats")} to spare."</p>
-        best = max(to_spare, game.records.best.get(game.current.index) else to_spare)
-        <p><small>"Three stars take {night.par}. Your best is {best}."</small></p>
+        if game.current.venue is :night(index) {
+          best = max(to_spare, game.records.best.get(index) else to_spare)
+          <p><small>"Three stars take {nights.all[index].par}. Your best is {best}."</small></p>
+        }
       } else {
         hungry = hunt.snakes.count(snake => not snake.is_fed())
         <h2>"The cave is empty"</h2>

@@ -35,7 +35,7 @@ view Nights() {
       <button
         class="plain"
         aria-label="Night {i + 1}: {night.title}, {game.records.stars(i)} of 3 stars"
-        aria-pressed={game.current.index == i}
+        aria-pressed={game.current.venue == :night(i)}
         on.click={game.choose_night(i)}
       >
         "{i + 1}"
