@@ -1,11 +1,7 @@
-import test_tabs { BrowserTab, css, open_blank_tab, open_tab, wait }
-import ./helpers { follow_the_coach, open_game, start_hunt }
+import test_tabs { css, open_blank_tab, open_tab, wait }
+import ./helpers { follow_the_coach, open_game, roster, start_hunt, tally }
 
 with test_tabs
-
-fn roster(tab: BrowserTab) -> List<Text> { tab.texts(css(".roster li")) }
-
-fn tally(tab: BrowserTab) -> List<Text> { tab.texts(css(".tally li")) }
 
 test "the page opens on a demonstration, which gives way to the hunt" {
   tab = open_game()

@@ -7,7 +7,15 @@ pub type Tool = pause | restart | mute | help
 
 pub live all = [
   Command { id: Tool.pause, label: "Pause or resume", keys: "p" },
-  Command { id: Tool.restart, label: "Restart the night", keys: "r" },
+  Command {
+    id: Tool.restart,
+    label: if game.current.venue is :season(_) {
+      "Restart the season"
+    } else {
+      "Restart the night"
+    },
+    keys: "r",
+  },
   Command { id: Tool.mute, label: if sound.is_muted { "Unmute" } else { "Mute" }, keys: "m" },
   Command { id: Tool.help, label: "How to play", keys: "?" },
 ]

@@ -3,7 +3,7 @@ import storage
 import ./events { Counts }
 import ./nights { NightIndex }
 import ./records { Records }
-import ./season { SeasonNumber }
+import ./season { Run, SeasonNumber }
 import ./session { Session }
 import ./sound
 
@@ -50,6 +50,21 @@ pub fn choose_night(index: NightIndex) {
 
   Window.focus("the-button")
   @current = session.watch(:night(index))
+}
+
+pub fn choose_season(number: SeasonNumber) {
+  claim @current.is_showing(number, 1, 900)
+
+  Window.focus("the-button")
+  @current = session.watch(:season(Run(number)))
+}
+
+pub fn choose_new_season() {
+  claim @current.venue.season_number() is some(number)
+    and @current.is_showing(number, 1, 900)
+    and old @current.venue.season_number() != number
+
+  choose_season(draw_season())
 }
 
 pub fn press() {

@@ -22,6 +22,15 @@ pub fn follow_the_coach(tab: BrowserTab) {
   }
 }
 
+pub fn open_season(tab: BrowserTab, typed: Str) {
+  tab.type("Season number", typed)
+  tab.press("enter")
+}
+
+pub fn tally(tab: BrowserTab) -> List<Text> { tab.texts(css(".tally li")) }
+
+pub fn roster(tab: BrowserTab) -> List<Text> { tab.texts(css(".roster li")) }
+
 pub fn choose_night(tab: BrowserTab, number: Int) {
   tab.click(css("nav button:nth-of-type({number})"))
 }

@@ -3,6 +3,7 @@ import icons { Icon }
 import ./commands { Tool }
 import ./game
 import ./nights
+import ./season_picker { SeasonPicker }
 import ./sound
 import ./stars { Stars }
 
@@ -10,6 +11,7 @@ pub view Toolbar() {
   <header on.keydown.space={keep_for_button(event)} on.keydown.enter={keep_for_button(event)}>
     <h1>"Snakes " <i>"at the"</i> " Cave Mouth"</h1>
     <Nights/>
+    <div class="seasons"><SeasonPicker/></div>
     <div class="tools">
       <ToolButton
         tool={:pause}

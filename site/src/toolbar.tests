@@ -1,4 +1,4 @@
-import test_tabs { BrowserTab, css, wait }
+import test_tabs { BoundingBox, BrowserTab, css, wait }
 import ./helpers { choose_night, follow_the_coach, open_game, start_hunt }
 
 with test_tabs
@@ -105,7 +105,7 @@ test "Space still works when a hunt ends with the focus on the pause button" {
   expect tab.is_visible("870 inside")
 }
 
-// The focus goes back from the big button, through each tool, to the last night's button.
+// The focus is on the big button, each tool, the Season button or the last night's button.
 test "wherever the focus is when a hunt ends, the next Space does something" {
   set_time_limit(4m)
   tab = start_hunt()
@@ -115,7 +115,12 @@ test "wherever the focus is when a hunt ends, the next Space does something" {
     tab.press("space")
   }
 
-  for _ in 0..each(0..=5) { tab.press("shift+tab") }
+  match each(0..=6) {
+    5 => tab.focus("Season")
+    6 => tab.focus(css("nav button:nth-of-type(7)"))
+    tools => for _ in 0..tools { tab.press("shift+tab") }
+  }
+
   wait(2s)
   expect tab.is_visible("On to night 2")
   tab.press("space")
@@ -175,16 +180,24 @@ test "on half of a phone's screen, the picture is still as wide as the window" {
   expect tab.bounding_box(css("canvas")).width == 390.0
 }
 
-test "in any window from 320 by 256 up, the picture can be seen and each night can be tapped" {
+fn overlap(one: BoundingBox, other: BoundingBox) -> Bool {
+  across = min(one.x + one.width, other.x + other.width) - max(one.x, other.x)
+  down = min(one.y + one.height, other.y + other.height) - max(one.y, other.y)
+  across > 0.5 and down > 0.5
+}
+
+test "in any window from 320 by 256 up, the picture can be seen and each control can be tapped" {
   set_time_limit(2m)
   tab = open_game()
-  for width in [320, 390, 480, 559, 560, 704, 705, 928, 929, 1280] {
-    for height in [256, 360, 512, 513, 800] {
+  for width in [320, 390, 480, 559, 560, 704, 705, 801, 928, 929, 1280] {
+    for height in [256, 360, 512, 513, 609, 800] {
       tab.resize(width, height)
       choose_night(tab, 7)  // This gives the big button the focus, which may scroll the page.
       picture = tab.bounding_box(css("canvas"))
       expect picture.width >= 280.0 and picture.y >= 0.0
-      expect tab.bounding_boxes(css("nav button")).all(button => button.width >= 24.0)
+      controls = tab.bounding_boxes(css("header :is(button, input)"))
+      expect controls.size == 14 and controls.all(it => it.width >= 24.0)
+      for i, one in controls { expect not controls[..i].any(other => overlap(one, other)) }
       expect not tab.overflows_horizontally(css("html"))
     }
   }

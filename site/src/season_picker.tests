@@ -1,0 +1,112 @@
+import test_tabs { BrowserTab, css, open_blank_tab, wait }
+import ./helpers { choose_night, open_game, open_season, roster, start_hunt, tally }
+
+with test_tabs
+
+const refusal = "A season is a whole number from 1 to 9999."
+
+fn heading(tab: BrowserTab) -> Text { tab.texts(css(".lesson h2")).join("") }
+
+fn start_season_hunt() -> BrowserTab {
+  tab = open_game()
+  open_season(tab, "42")
+  tab.press("space")
+  tab
+}
+
+test "a typed number opens that season's demonstration, and Space starts its first night" {
+  tab = open_game()
+  open_season(tab, "42")
+  expect heading(tab) == "Season 42 Night 1 of 10" and tab.is_visible("Demonstration")
+  expect tab.has_text(css(".lesson"), "Bats can't see through the waterfall")
+  expect roster(tab).size == 2 and tab.is_visible("900 in all")
+  expect tab.count(css("nav [aria-pressed=true]")) == 0
+  tab.press("space")
+  expect tally(tab) == ["870 inside", "30 flying", "0 caught", "0 escaped", "900 in all"]
+  expect roster(tab) == ["Jade next", "Ivory hungry"] and not tab.is_visible("Demonstration")
+}
+
+test "the Season button opens another season each time, by click or by key" {
+  tab = start_hunt()
+  var last = heading(tab)
+  for way in ["click", "space", "enter"] {
+    if way == "click" { tab.click("Season") } else { tab.press_in("Season", way) }
+    expect heading(tab).starts_with("Season ") and heading(tab).ends_with(" Night 1 of 10")
+    expect heading(tab) != last and tab.is_focused("Start the hunt")
+    last = heading(tab)
+  }
+}
+
+test "going to type pauses the hunt, and a refused number leaves it as it was" {
+  tab = start_season_hunt()
+  tab.press("space")
+  wait(1s)
+  before = (tally(tab), roster(tab))
+  tab.focus("Season number")
+  expect tab.is_visible("Paused")
+  for typed in ["", "0", "10000", "-3", "4.5", "abc", ""] {
+    open_season(tab, typed)
+    wait(200ms)
+    expect tab.texts(css("[role=alert] p")) == [refusal] and tab.is_visible("Paused")
+  }
+
+  if each(true, false) {
+    tab.press("escape")
+    tab.press("space")
+  } else {
+    tab.click("Resume")
+  }
+
+  expect (tally(tab), roster(tab)) == before and heading(tab) == "Season 42 Night 1 of 10"
+  expect not tab.is_visible("Paused") and not tab.is_visible(refusal)
+}
+
+test "no typed key reaches the game" {
+  tab = start_season_hunt()
+  wait(1s)
+  before = (tally(tab), roster(tab))
+  tab.focus("Season number")
+  for key in ["r", "m", "p", "space", "?"] {
+    tab.press(key)
+    expect tab.is_visible("Paused") and (tally(tab), roster(tab)) == before
+  }
+
+  expect tab.value("Season number") == "rmp ?" and tab.is_visible("Mute")
+  open_season(tab, "0042")
+  expect heading(tab) == "Season 42 Night 1 of 10" and tab.is_visible("Demonstration")
+}
+
+test "holding Enter down opens the season, and doesn't go on to start it" {
+  tab = open_game()
+  tab.type("Season number", "7")
+  tab.key_down("enter")
+  tab.key_repeat("enter")
+  tab.key_up("enter")
+  expect heading(tab) == "Season 7 Night 1 of 10" and tab.is_visible("Demonstration")
+}
+
+test "a season can be drawn, typed and played by touch alone" {
+  set_time_limit(2m)
+  tab = open_blank_tab()
+  tab.add_touch_screen()
+  tab.resize(320, 640)
+  tab.visit("/")
+  tab.tap("Season")
+  expect heading(tab).ends_with(" Night 1 of 10")
+  tab.tap("Start the hunt")
+  tab.tap("Season number")
+  expect tab.is_visible("Paused")
+  tab.tap("Open that season")
+  expect tab.is_visible(refusal)
+  tab.type("Season number", "42")
+  tab.tap("Open that season")
+  tab.tap("Start the hunt")
+  tab.tap("Strike")
+  expect roster(tab) == ["Jade lunging", "Ivory next"]
+}
+
+test "choosing one of the seven nights, or reloading, leaves the season" {
+  tab = start_season_hunt()
+  if each(true, false) { choose_night(tab, 1) } else { tab.reload() }
+  expect heading(tab) == "Night 1 The Feint" and tab.is_visible("Demonstration")
+}
