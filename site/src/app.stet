@@ -8,7 +8,7 @@ import ./stage { Stage }
 import ./toolbar { Toolbar }
 
 // Nothing is saved but a win that the player has just earned, and the choice to mute.
-claim never uses Storage.set except [game.save_win, sound.toggle]
+claim never uses Storage.set except [game.save_win, game.save_score, sound.toggle]
 
 // Every tone starts in the one function that heeds that choice.
 claim never uses sound.start except [sound.play]

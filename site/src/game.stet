@@ -3,6 +3,7 @@ import storage
 import ./events { Counts }
 import ./nights { NightIndex }
 import ./records { Records }
+import ./score { Best, Score }
 import ./season { Run, SeasonNumber }
 import ./session { Session }
 import ./sound
@@ -11,6 +12,10 @@ pub var current = session.watch(:night(0))
 
 live saved = storage.slot("records", Records {})
 pub live records = @saved.value
+
+// This has a slot of its own, so that saving either kind of record can't touch the other.
+live saved_best = storage.slot("best_season", Best {})
+pub live best = @saved_best.value
 
 pub fn run(seconds: F64) {
   claim if old @current.phase == :paused { identical(@current, old @current) }
@@ -25,8 +30,11 @@ pub fn run(seconds: F64) {
 
   // A demonstration is silent, and sets no records.
   if not was_playing { return }
-  if @current.hunt.outcome is some(:won(to_spare)) and @current.venue is :night(index) {
-    save_win(index, to_spare)
+  if @current.hunt.outcome is some(:won(to_spare)) {
+    match @current.venue {
+      :night(index) => save_win(index, to_spare)
+      :season(played) => save_score(Score { season: played.season, nights: played.night, to_spare })
+    }
   }
 
   play_sounds_since(before)
@@ -42,6 +50,20 @@ fn save_win(index: NightIndex, to_spare: Int) {
     claim before Records.add_win(_, night, spare) { night == index and spare == to_spare }
 
     it.add_win(index, to_spare)
+  })
+}
+
+// Likewise, only the season's night that the player has just won can be offered as their best.
+fn save_score(earned: Score) {
+  proved require @current.phase == :finished and @current.hunt.outcome == :won(earned.to_spare)
+  proved require @current.venue is :season(played)
+    and score.of(played, :won(earned.to_spare)) == earned
+
+  @saved_best.change(it => {
+    claim Best.add.calls.size == 1
+    claim before Best.add(_, offered) { offered == earned }
+
+    it.add(earned)
   })
 }
 

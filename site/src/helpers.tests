@@ -1,10 +1,20 @@
 import test_tabs { BrowserTab, css, open_tab, wait }
+import ./season { Run, SeasonNumber }
+import ./session
+import ./venue { Venue }
 
 // At ten frames a second, each frame is six ticks, and a whole night is quick to draw.
 pub fn open_game() -> BrowserTab {
   tab = open_tab("/")
   tab.set_frame_rate(10)
   wait(200ms)
+  tab
+}
+
+// A small picture is quicker to draw.
+pub fn small_game() -> BrowserTab {
+  tab = open_game()
+  tab.resize(320, 640)
   tab
 }
 
@@ -25,6 +35,57 @@ pub fn follow_the_coach(tab: BrowserTab) {
 pub fn open_season(tab: BrowserTab, typed: Str) {
   tab.type("Season number", typed)
   tab.press("enter")
+}
+
+// The frames, at ten a second, on which to press in a season's night so as to follow its plan.
+fn frames_to_press(run: Run) -> List<Int> {
+  strikes = Venue.season(run).plan().strikes
+  var model = session.play(:season(run)), presses = List<Int>(), frame = 0
+  while model.phase == :playing {
+    if strikes.get(presses.size) is some(tick) and model.hunt.ticks + 3 > tick {
+      model.press(1)
+      presses.push(frame)
+    }
+
+    model.run(0.1)
+    frame += 1
+  }
+
+  expect model.hunt.outcome is some(:won(_))
+  presses
+}
+
+// Starts the night whose demonstration is showing, and wins it. Returns its bats to spare.
+fn win_night(tab: BrowserTab, run: Run) -> Int {
+  tab.click("Start the hunt")
+  var now = 0
+  for frame in frames_to_press(run) {
+    wait(100ms * (frame - now))
+    tab.press("space")
+    now = frame
+  }
+
+  wait(300ms)
+  told = tab.texts(css(".banner p")).join(" ").words().list()
+  told[(told.find("to") else panic("no win is shown")) - 2].to_int()
+    else panic("no number is shown")
+}
+
+// Wins the first nights of a season that has just opened. Returns each one's bats to spare.
+pub fn win_nights(tab: BrowserTab, number: SeasonNumber, nights: Int) -> List<Int> {
+  var run = Run(number), spared = List<Int>()
+  for _ in 0..nights {
+    if spared.last() is some(to_spare) {
+      run = run.after_win(to_spare) else panic("the season is over")
+      wait(1500ms)
+      tab.click("On to night {run.night}")
+      expect tab.is_visible("{to_spare + 300} in all")
+    }
+
+    spared.push(win_night(tab, run))
+  }
+
+  spared
 }
 
 pub fn tally(tab: BrowserTab) -> List<Text> { tab.texts(css(".tally li")) }

@@ -29,6 +29,7 @@ li { margin: 0 }
 .lesson h2 { margin: 0; font-size: 1.35rem }
 .lesson small { margin-right: 0.3rem; color: var(--gold); font-size: 1em; font-weight: 400 }
 .lesson p { max-width: 46rem; margin: 0.2rem 0 0; color: var(--dim); font-size: 0.9rem }
+.lesson .best { color: #f4eefc }
 
 .roster { gap: 0.3rem }
 

@@ -44,6 +44,7 @@ view Lesson() {
       :season(run) => {
         <h2><small>"Season {run.season} "</small>"Night {run.night} of {last_night}"</h2>
         <p>{climate.weather_on(run.season, run.night).line}</p>
+        <p class="best">{game.best.text()}</p>
       }
     }
   </div>
