@@ -1,8 +1,8 @@
 // What has happened in a hunt between two looks at it.
 import ./hunt { Hunt, Outcome }
 
-// A catch says how many snakes are now fed.
-pub type Event = lunge | miss | meal(Int) | win | loss
+// A catch says how many snakes are now fed. A finale follows the win that completes a season.
+pub type Event = lunge | miss | meal(Int) | win | loss | finale
 
 pub data Counts { strikes: Int, misses: Int, caught: Int, outcome: Outcome? }
 

@@ -35,6 +35,10 @@ pub fn run(seconds: F64) {
       :night(index) => save_win(index, to_spare)
       :season(played) => save_score(Score { season: played.season, nights: played.night, to_spare })
     }
+
+    if @current.venue is :season(played) and played.night == season.last_night {
+      sound.play(:finale)
+    }
   }
 
   play_sounds_since(before)

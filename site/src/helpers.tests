@@ -67,7 +67,7 @@ fn win_night(tab: BrowserTab, run: Run) -> Int {
 
   wait(300ms)
   told = tab.texts(css(".banner p")).join(" ").words().list()
-  told[(told.find("to") else panic("no win is shown")) - 2].to_int()
+  told[(told.find("to") else panic("no win is shown")) - 1].to_int()
     else panic("no number is shown")
 }
 

@@ -31,6 +31,7 @@ fn tones_for(event: events.Event) -> List<Tone> {
     :miss => List.filled_by(6, i => squeak(i))
     :meal(fed) => [Tone { from: 190.0, to: 50.0, seconds: 0.14, volume: 0.4 }, chime(fed - 1, 0.03)]
     :win => List.filled_by(scale.size, note => chime(note, 0.35 + 0.09 * F64(note)))
+    :finale => List.filled_by(10, moon => chime([0, 2, 3, 5][moon % 4], 1.1 + 0.12 * F64(moon)))
     :loss => [Tone { from: 220.0, to: 110.0, seconds: 1.4 }]
   }
 }

@@ -43,6 +43,9 @@ canvas {
 .result { animation: appear 0.4s 0.7s backwards }
 @keyframes appear { from { opacity: 0 } }
 
+/* A season's result has more to say, and still has to fit in a phone's picture. */
+.banner.season { top: 55%; max-width: 98%; padding: clamp(0.35rem, 1.5vw, 1.4rem) clamp(0.5rem, 3vw, 2.6rem) }
+
 .award { font-size: clamp(1.3rem, 3.5vw, 2.6rem); letter-spacing: 0.1em }
 .banner h2 { margin: 0; font-size: clamp(1.2rem, 3vw, 2.1rem) }
 .banner p { margin: 0.3rem 0 0; color: var(--dim) }
@@ -50,6 +53,11 @@ canvas {
 @media (max-width: 44rem) {
   .stage { width: min(100% + 2rem, max(35rem, (100dvh - 15rem) * 1200 / 620)) }
   canvas { border-radius: 0 }
+}
+
+/* The big button may cover the lower part of the picture here. */
+@media (max-height: 32rem) and (width < 35rem) {
+  .banner.season { top: 0; translate: -50% 0 }
 }
 
 @media (max-height: 32rem) and (min-width: 35rem) {

@@ -1,8 +1,9 @@
 // The canvas, and the loop that keeps it moving.
 import browser
 import ./game
-import ./nights
+import ./nights { NightIndex }
 import ./paint/scene { Painter }
+import ./season_result { SeasonResult }
 import ./stars { Stars }
 
 pub view Stage() {
@@ -23,26 +24,33 @@ pub view Stage() {
 view Banner() {
   if game.current.phase == :paused {
     <div class="banner"><h2>"Paused"</h2></div>
-  } else if game.current.phase == :finished {
-    hunt = game.current.hunt
-    <div class="banner result">
-      if hunt.outcome is some(:won(to_spare)) {
-        if game.current.venue is :night(index) {
-          <div class="award"><Stars earned={nights.all[index].stars_for(to_spare)}/></div>
-        }
-        <h2>"Every snake is fed"</h2>
-        <p>"It took {hunt.strikes} strikes, with {to_spare.with_noun("bat", "bats")} to spare."</p>
-        if game.current.venue is :night(index) {
-          best = max(to_spare, game.records.best.get(index) else to_spare)
-          <p><small>"Three stars take {nights.all[index].par}. Your best is {best}."</small></p>
-        }
-      } else {
-        hungry = hunt.snakes.count(snake => not snake.is_fed())
-        <h2>"The cave is empty"</h2>
-        <p>"{hungry.with_noun("snake goes", "snakes go")} hungry tonight."</p>
-      }
-    </div>
+  } else if game.current.phase == :finished and game.current.hunt.outcome is some(outcome) {
+    match game.current.venue {
+      :night(index) => <NightResult index={index}/>
+      :season(run) => <div class="banner result season">
+        <SeasonResult run={run} outcome={outcome}/>
+      </div>
+    }
   }
+}
+
+view NightResult(index: NightIndex) {
+  hunt = game.current.hunt
+
+  <div class="banner result">
+    if hunt.outcome is some(:won(to_spare)) {
+      night = nights.all[index]
+      <div class="award"><Stars earned={night.stars_for(to_spare)}/></div>
+      <h2>"Every snake is fed"</h2>
+      <p>"It took {hunt.strikes} strikes, with {to_spare.with_noun("bat", "bats")} to spare."</p>
+      best = max(to_spare, game.records.best.get(index) else to_spare)
+      <p><small>"Three stars take {night.par}. Your best is {best}."</small></p>
+    } else {
+      hungry = hunt.snakes.count(snake => not snake.is_fed())
+      <h2>"The cave is empty"</h2>
+      <p>"{hungry.with_noun("snake goes", "snakes go")} hungry tonight."</p>
+    }
+  </div>
 }
 
 fn animate(canvas: HTMLCanvasElement) {
