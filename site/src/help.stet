@@ -28,6 +28,24 @@ pub view Help() {
       </li>
       <li><b>"Be quick."</b>" The more bats are still inside at the end, the more stars."</li>
     </ul>
+    <h2>"Make one colony last a season"</h2>
+    <ul>
+      <li>
+        <b>"Ten new caves."</b>
+        " The Season button opens one of 9,999 seasons. A number always gives the same caves, so type"
+        " one beside it and press Enter, to replay it or race a friend."
+      </li>
+      <li>
+        <b>"Waiting costs bats."</b>
+        " You start with 900. Each later night has those that were still inside at your last bite,"
+        " and 300 newcomers. Watching its demonstration costs none, and shows a way to win."
+      </li>
+      <li>
+        <b>"One try."</b>
+        " A lost night ends the season, and Restart goes back to its first night. Your score is the"
+        " nights won, and then the bats to spare on the last of them."
+      </li>
+    </ul>
     <shortcuts.Sheet commands={commands.all}/>
     <footer>
       <button class="primary" on.click={commands.close_help()}>"Back to the cave"</button>

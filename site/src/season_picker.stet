@@ -39,7 +39,7 @@ pub view SeasonPicker() {
       aria-label="Season number"
       aria-invalid={@is_refused}
       aria-describedby="season-refusal"
-      placeholder="No."
+      placeholder={if game.current.venue is :season(run) { "{run.season}" } else { "No." }}
       inputmode="numeric"
       enterkeyhint="go"
       autocomplete="off"

@@ -105,6 +105,35 @@ test "a season can be drawn, typed and played by touch alone" {
   expect roster(tab) == ["Jade lunging", "Ivory next"]
 }
 
+// A small window has to be scrolled to show the lesson.
+test "the empty field shows the number of the season that's open" {
+  tab = open_game()
+  expect tab.attribute("Season number", "placeholder") == "No."
+  open_season(tab, "0042")
+  expect tab.value("Season number") == "" and tab.attribute("Season number", "placeholder") == "42"
+}
+
+test "in any window from 320 by 256 up, a season opens with its picture in view" {
+  set_time_limit(2m)
+  tab = open_game()
+  for width in [320, 559, 560, 801, 929] {
+    for height in [256, 360, 513, 609] {
+      tab.resize(width, height)
+      tab.click("Season")
+      picture = tab.bounding_box(css("canvas"))
+      expect picture.width >= 280.0 and picture.y >= 0.0
+      expect not tab.overflows_horizontally(css("html"))
+    }
+  }
+}
+
+test "the help explains seasons" {
+  tab = open_game()
+  tab.press("?")
+  expect tab.is_visible("Make one colony last a season")
+  expect tab.has_text(css("dialog"), "300 newcomers")
+}
+
 test "choosing one of the seven nights, or reloading, leaves the season" {
   tab = start_season_hunt()
   if each(true, false) { choose_night(tab, 1) } else { tab.reload() }
