@@ -92,7 +92,11 @@ fn draw_columns(edit rng: Rng, snakes: Int) -> List<F64> {
 // bats is easy to hit, and one that's clear of the stream makes a cave that needs its feints.
 fn best_meals(sketch: Sketch, x: F64, latest: Int, is_ambush: Bool) -> List<Chance> {
   stream = sketch.plan.cave.stream
-  meals = sketch.meals_crossing(x).filter(meal => {
+
+  // The second snake has to eat from the feint's fold. So a plan with no gold bat is given up
+  // early, and not after it has been played through twice.
+  with_pups = sketch.plan.cave.perches.size > 1
+  meals = sketch.meals_crossing(x, with_pups).filter(meal => {
     meal.tick <= latest and can_hang_at(meal.y, stream, is_ambush)
   })
 

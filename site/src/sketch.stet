@@ -61,12 +61,13 @@ pub fn ticks_to(x: F64, course: Course) -> Int {
 }
 
 // The chances at the bats in the air that won't be able to dodge as they cross `x`. Those are the
-// pups, and the gold bats that still have some of their swerve to go by then.
-pub fn Sketch.meals_crossing(self, x: F64) -> List<Chance> {
+// gold bats that still have some of their swerve to go by then, and the pups if they're wanted.
+pub fn Sketch.meals_crossing(self, x: F64, with_pups: Bool) -> List<Chance> {
   @colony.flying.filter_map(bat => {
     wait = ticks_to(x, bat.course)
-    cannot_dodge = bat.is_pup or (bat.alarm is some(alarm) and alarm.ticks + wait <= 135)
-    if wait < ticks_to_bite or not cannot_dodge { return none }
+    stays_gold = bat.alarm is some(alarm) and alarm.ticks + wait <= 135
+    is_wanted = if bat.is_pup { with_pups } else { stays_gold }
+    if wait < ticks_to_bite or not is_wanted { return none }
     var later = bat
     for _ in 0..wait { later = later.flown(@plan.cave.sight, [], []) }
     Chance { tick: @ticks + wait - ticks_to_bite, y: later.position().y }
