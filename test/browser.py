@@ -36,6 +36,14 @@ window.tape = new OfflineAudioContext(1, 2 * 44100, 44100);
 window.AudioContext = function () { return tape; };
 """
 
+# Opens the season that has been typed, and gives the time until its first frame.
+OPEN_AND_TIME = """(async () => {
+  const began = performance.now();
+  document.querySelector("form").requestSubmit();
+  await new Promise(requestAnimationFrame);
+  return performance.now() - began;
+})()"""
+
 
 class QuietHandler(http.server.SimpleHTTPRequestHandler):
     def log_message(self, *_):
@@ -155,6 +163,15 @@ class InAHunt(unittest.TestCase):
         self.tab.press(" ")
         self.tab.wait_for("climbing")
         self.assertEqual(self.tab.loudest(), 0)
+
+    def test_a_season_opens_within_half_a_second(self):
+        # Season 268 takes three attempts at its first cave, and no season takes more.
+        for number in (268, 42):
+            self.tab.run("document.querySelector('input').focus()")
+            self.tab.call("Input.insertText", text=str(number))
+            milliseconds = self.tab.run(OPEN_AND_TIME)
+            self.assertIn(f"Season {number}", self.tab.run("document.body.innerText"))
+            self.assertLess(milliseconds, 500)
 
     def test_the_picture_comes_back_after_the_browser_wipes_any_canvas(self):
         self.tab.press("p")
