@@ -24,10 +24,22 @@ test "the snakes hang in a row in the open, and the weather is the night's" (
   expect rings.any(ring => cave.sight.waterfall == ring.x - 25.0) == (weather == :waterfall)
 }
 
-test "a plan goes just the same with a larger colony, tick for tick, until it has won" {
-  set_time_limit(2m)
-  plan = of(each(1, 42, 9999), each(1, 5, 10))
-  var least = Hunt(plan.cave), larger = Hunt(Cave { ..plan.cave, bats: each(301, 3600) })
+type ColonySize = Int where 300 <= it <= 3600
+
+test "a plan goes just the same with any colony, tick for tick, until it has won" (
+  number: SeasonNumber,
+  night: NightNumber,
+  bats: ColonySize,
+) {
+  expect_same_win(of(number, night), bats)
+}
+
+test "so it does with one bat more than the least, and with the most" {
+  expect_same_win(of(each(1, 42, 9999), each(1, 5, 10)), each(301, 3600))
+}
+
+fn expect_same_win(plan: Plan, bats: Size) {
+  var least = Hunt(plan.cave), larger = Hunt(Cave { ..plan.cave, bats })
   while least.outcome is none {
     plan.step(edit least)
     plan.step(edit larger)
