@@ -9,6 +9,10 @@ It's written in Stet, whose pages are experimental. It has only been tried in Ch
     stet prove
     stet release        # writes the site to site/dist
 
+After any change to the rules or to how caves are made, play every night of every season too. It takes about five minutes on four cores, so it's not among the tests.
+
+    stet build slow/every_night.stet -o tmp/every_night && tmp/every_night
+
 ## How to play
 
 Press Space or Enter, tap the picture, or use the big button. The snake with the solid ring lunges, and bites inside that ring. If it misses it has to climb back, for a second and a half at first, and longer as it tires.
@@ -19,7 +23,7 @@ Two fingers at once are two presses, and so spend two snakes' turns. Space strik
 - **Gold bats** are in the middle of a swerve, and can't dodge again.
 - **Pale pups** are too slow to dodge. They feed a snake that has nobody left to feint for it, though only a few pass through each ring.
 
-The arrow in the solid ring speaks only for the strike that the button would make now, whatever other snakes have just done. The coach and the demonstrations go by it too.
+The arrow in the solid ring speaks only for the strike that the button would make now, whatever other snakes have just done. The coach and the seven nights' demonstrations go by it too.
 
 - It counts the bats that this strike would startle, whether they see the lunge or take its alarm from a neighbor. A bat that would make just the same swerve without it (the same way, as far, and at the same moment) doesn't count, and nor does one that would be caught.
 - It counts them only until the jaws close, a quarter of a second after the press. An alarm can spread further after that, and the arrow doesn't show it. So on some nights, about one arrow in twenty points the other way from most of the bats once the alarm has finished spreading.
@@ -31,10 +35,10 @@ There are seven nights, all open from the start, and each is the same every time
 
 A season is ten new caves, and one colony that has to last through them.
 
-- **Opening one.** The Season button draws a number from 1 to 9999, never the one that's open, and so does the big button after a win on night 7. Or type a number beside it, and press Enter. Only digits are taken, with any zeros in front or spaces around them, and anything else is refused with a message. Going to type pauses a hunt, and no typed key reaches the game.
-- **Its caves** have 2, 2, 3, 3, 3, 4, 4, 4, 5 and 5 snakes. The season's number and the night's alone decide where they hang, the stream and the weather. Every season has a clear night, a mist, a gale and a waterfall. No two rings overlap.
+- **Opening one.** The Season button draws a number from 1 to 9999, never the one that's open, and so does the big button after a win on night 7. Or type a number beside it, and press Enter. Only digits are taken, with any zeros in front or spaces around them, and anything else is refused with a message. Going to type pauses a hunt, even on the way past with Tab, and no typed key reaches the game. Escape goes back to the big button. Typing the open season's own number opens it afresh.
+- **Its caves** have 2, 2, 3, 3, 3, 4, 4, 4, 5 and 5 snakes. The season's number and the night's alone decide where they hang, the stream and the weather. Every season has a clear night, a mist, a gale and a waterfall, and never the same weather two nights running. No two rings overlap.
 - **Its colony** is 900 bats on the first night, and then the bats that were to spare the night before and 300 newcomers. A night is played by the rules above, starts with 30 bats out, and has no coach or stars.
-- **Every night can be won,** with any colony that can be brought to it. It opens within half a second, on a demonstration that costs no bats, wins, and has a gold bat among its meals.
+- **Every night can be won,** with any colony that can be brought to it. It opens within half a second, on a demonstration that costs no bats, wins, and has a gold bat among its meals. Each cave is built around those strikes, which win before the 300th bat is out, so a larger colony makes no difference to them. A snake that's left until last may not get a pup from a small colony.
 - **Its end.** One lost night ends it, and winning the tenth completes it. The big button then starts the same season's first night at once, and Restart does that at any time, so no night can be tried twice in one run. Choosing a night or a season, or reloading, abandons the run.
 - **Its score** is the nights won, and then the bats to spare on the last of them. The browser keeps the best, with its season's number, as soon as each night is won. A tie keeps the earlier one. Seasons and the seven nights never change each other's records.
 
@@ -58,10 +62,15 @@ These are proved, for every input, of calls that return. Distances are in a pict
 | A hunt is won when every snake is fed, with the bats that are inside just then to spare. It's lost when the last bat has gone with one still hungry. The result then never changes. | hunt.stet |
 | In play, a press makes one strike if the next snake is ready, and otherwise none. A press that starts or resumes a hunt makes none, and nor does time passing. | session.stet, game.stet |
 | A paused hunt stands still, and resumes just as it was. | session.stet, game.stet |
-| The player starts each try afresh, in that night's cave with 30 bats out, and it finishes exactly when its hunt is decided. A win leads to the next night, if there's one, and a loss or a restart to another try. | session.stet, game.stet |
+| The player starts each try afresh, in that night's cave with 30 bats out, and it finishes exactly when its hunt is decided. On the seven nights, a win leads to the next, or from the seventh to a season, and a loss or a restart to another try. | session.stet, game.stet |
 | After every frame and press, the arrow's direction is what the forecast gives for the hunt as it stands. The coach says "Now!" only if that forecast is a catch. A forecast always ends. | session.stet, forecast.stet |
 | Adding a win to the records never lowers one, and a record only changes to what that win earned. A win earns one to three stars, three exactly at par or better, and a quicker one never earns fewer. | records.stet, nights.stet |
-| The page saves records only when the player has just won, and never for a demonstration. The win that it adds has that night and its bats to spare. It saves nothing else but the choice to mute, and starts no sound while muted. | game.stet, app.stet, sound.stet, package.stet |
+| A season opens on the demonstration of its first night. A drawn number is from 1 to 9999, and isn't the open one. Typed text is taken exactly when, once trimmed, it's the digits of such a number. | season.stet, game.stet |
+| A season's first night has 900 bats. A win leads to the next night's demonstration, with the bats that were to spare and 300 more, however long its result was shown. | season.stet, venue.stet, session.stet |
+| After a lost night or a tenth win, the button starts the same season's first night, with 900 bats, and so does a restart at any time. | venue.stet, session.stet, game.stet |
+| A season's cave depends on nothing but the two numbers, apart from its colony's size. It has that night's number of snakes, no two of its rings overlap, and it has no coach. The snakes and rings are checked each time that a cave is made, and one that fails is drawn again. | caves.stet, plan.stet, venue.stet, session.stet |
+| A win scores its night and its bats to spare, and a loss keeps the score of the night before. A score replaces the best exactly when it has more nights, or as many with more to spare. | score.stet |
+| The page saves records only when the player has just won, and never for a demonstration. A win on one of the seven nights adds that night and its bats to spare to the records, and one in a season offers its score as the best. It saves nothing else but the choice to mute, and starts no sound while muted. | game.stet, app.stet, sound.stet, package.stet |
 
 The claims in game.stet, app.stet and sound.stet also rest on Stet's experimental model of a page.
 
@@ -72,19 +81,22 @@ The proofs stop short of these, which are only tested.
 - That the forecast is right. A catch that the coach promises is made, and the arrow keeps its rule, which is compared with a slow model in random hunts.
 - That time does pass in play, at the same speed on every screen, and that a late press can't skip the result.
 - That the same presses at the same moments give the same hunt, by one recording of each night, and by comparing random sessions with a bare hunt.
-- That every night can be won with three stars, that any snake that's left until last can feed on a pup, and that hammering the button seldom wins.
-- That a win does reach the browser's storage, and that saving it does nothing else to the records there.
-- The page: that one key, click or tap is one press, and its other controls, pausing when the tab is hidden, counts, result, stars and fit on a phone or in a small window, and pixels of the bats, snakes, rings, arrow and waterfall.
-- In test/browser.py, since a page test can't do them: that the hunt pauses when its window loses the focus, that a strike is heard, and that the picture comes back after the browser wipes a canvas.
+- That each of the seven nights can be won with three stars, that any snake that's left until last can feed on a pup, and that hammering the button seldom wins.
+- That every night of every season can be won. Each time that a cave is made, its demonstration is played with 300 bats, and the cave is drawn again unless that wins on a gold bat with bats to spare. slow/every_night.stet makes all 99,990. It finds that no two are alike, that none takes more than five attempts, and that each demonstration also wins on a gold bat with the largest colony. Colonies between those two are only sampled.
+- That every season has each kind of weather, which is tried for all 9,999, and that a cave has its night's weather.
+- That a win does reach the browser's storage, that saving it does nothing else to the records there, and that seasons and the seven nights keep to their own.
+- The page: that one key, click or tap is one press, that typing pauses a hunt and reaches nothing else, and its other controls, pausing when the tab is hidden, counts, result, stars and fit on a phone or in a small window, and pixels of the bats, snakes, rings, arrow and waterfall. Calm bats have a contrast of at least 3.5 to 1 with the wall, once they're out of the throat's shadow.
+- In test/browser.py, since a page test can't do them: that the hunt pauses when its window loses the focus, that a strike is heard, that the picture comes back after the browser wipes a canvas, and that a season opens within half a second. The two nights that take five attempts were timed by hand: at most 0.13 seconds, or 0.47 with the processor slowed four times.
 
-The rest of the picture has only been looked at. Tests cover which events call for a sound, but not how any of them sounds.
+The rest of the picture has only been looked at. Tests cover which events call for a sound, apart from the tune that completes a season, but not how any of them sounds.
 
 ## The code
 
 It's all in site/src.
 
-- **Rules,** with no vars or views: world, stream, sight, bat, colony, snake and hunt. On top of those are nights, forecast, instinct (the coach), session (real time and the button), events and records.
+- **Rules,** with no vars or views: world, stream, sight, bat, colony, snake and hunt. On top of those are nights, forecast, instinct (the coach), venue (a night of either kind), session (real time and the button), events and records.
+- **Seasons' rules:** season (its numbers and colony), climate, caves (which proposes a cave, with sketch's help), plan (which checks it) and score.
 - **State:** game, commands and sound.
-- **Views:** app, toolbar, stage, panel, help and stars. paint/ draws the canvas.
+- **Views:** app, toolbar, season_picker, stage, season_result, panel, help and stars. paint/ draws the canvas.
 
-It uses Stet's look, icons, dialog, shortcuts and tooltips. Two parts that might have fitted were left. The result isn't a dialog, since a modal one would take the focus from the one button. Space and Enter aren't shortcuts, since they press that button, and have to give way to any other that has the focus.
+It uses Stet's look, icons, dialog, shortcuts and tooltips. Three parts that might have fitted were left. The result isn't a dialog, since a modal one would take the focus from the one button. Space and Enter aren't shortcuts, since they press that button, and have to give way to any other that has the focus. A refused number's message isn't a toast, since it belongs beside its field until that's corrected or left.
