@@ -27,6 +27,12 @@ test "a loss scores the night before, if there was one" {
   expect of(second, :lost) == Score { season: 8, nights: 1, to_spare: 612 }
 }
 
+test "ten wins score ten nights, with the last one's bats to spare" {
+  var run = Run(8)
+  for _ in 1..10 { run = run.after_win(200) else panic("the season is over") }
+  expect of(run, :won(55))?.text() == "10 nights with 55 to spare"
+}
+
 test "the first score is the best, even with no bats to spare" {
   var best = Best {}
   expect best.text() == "You have no best season yet."

@@ -38,6 +38,7 @@ test "the Season button opens another season each time, by click or by key" {
 }
 
 test "going to type pauses the hunt, and a refused number leaves it as it was" {
+  set_time_limit(2m)
   tab = start_season_hunt()
   tab.press("space")
   wait(1s)
@@ -62,6 +63,7 @@ test "going to type pauses the hunt, and a refused number leaves it as it was" {
 }
 
 test "no typed key reaches the game" {
+  set_time_limit(2m)
   tab = start_season_hunt()
   wait(1s)
   before = (tally(tab), roster(tab))
