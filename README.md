@@ -13,6 +13,10 @@ After any change to the rules or to how caves are made, play every night of ever
 
     stet build slow/every_night.stet -o tmp/every_night && tmp/every_night
 
+## An open question
+
+Should a run outlast a page that's closed in the middle of a hunt, as when a call comes during one? For now it doesn't. Going back to that night's demonstration would let anyone reload their way out of a loss, and no night can be tried twice in one run. Keeping the paused hunt itself would be fair, but hasn't been asked for.
+
 ## How to play
 
 Press Space or Enter, tap the picture, or use the big button. The snake with the solid ring lunges, and bites inside that ring. If it misses it has to climb back, for a second and a half at first, and longer as it tires.
@@ -39,7 +43,9 @@ A season is ten new caves, and one colony that has to last through them.
 - **Its caves** have 2, 2, 3, 3, 3, 4, 4, 4, 5 and 5 snakes. The season's number and the night's alone decide where they hang, the stream and the weather. Every season has a clear night, a mist, a gale and a waterfall, and never the same weather two nights running. No two rings overlap.
 - **Its colony** is 900 bats on the first night, and then the bats that were to spare the night before and 300 newcomers. A night is played by the rules above, starts with 30 bats out, and has no coach or stars.
 - **Every night can be won,** with any colony that can be brought to it. It opens within half a second, on a demonstration that costs no bats, wins, and has a gold bat among its meals. Each cave is built around those strikes, which win before the 300th bat is out, so a larger colony makes no difference to them. A snake that's left until last may not get a pup from a small colony.
-- **Its end.** One lost night ends it, and winning the tenth completes it. The big button then starts the same season's first night at once, and Restart does that at any time, so no night can be tried twice in one run. Choosing a night or a season, or reloading, abandons the run.
+- **Its end.** One lost night ends it, and winning the tenth completes it. The big button then starts the same season's first night at once, and Restart does that at any time, so no night can be tried twice in one run. Choosing a night or a season abandons the run, and so does reloading or closing the page in the middle of a hunt.
+- **Carrying it on.** The browser keeps a run from the moment that one of its first nine nights is won until the next is started, however long that takes. Meanwhile the page opens on that next night's demonstration, with the same caves, colony and score as if it had stayed open, and a line says so until the night is started. Coming back never changes the stars or the best. With no run kept, or a damaged one, the page opens on the first of the seven nights. If the browser refuses to keep anything, a season can still be played.
+- **In several tabs,** each run is kept, and the page opens on the one that was won last. A tab only ends the run that it's showing. If two show the same run, the first to start or abandon it decides, and the other can't then play that night.
 - **Its score** is the nights won, and then the bats to spare on the last of them. The browser keeps the best, with its season's number, as soon as each night is won. A tie keeps the earlier one. Seasons and the seven nights never change each other's records.
 
 ## The rules that it keeps
