@@ -1,4 +1,5 @@
 // A season's numbers: which season it is, which night, and how many bats the player has brought.
+import json { Json }
 
 pub const last_number = 9999
 pub const last_night = 10
@@ -32,8 +33,8 @@ pub fn drawn(lot: Int, open: SeasonNumber?) -> SeasonNumber {
   if open is some(number) and lot + 1 >= number { lot + 2 } else { lot + 1 }
 }
 
-// How far a player has got in a season. Only this file can make one, so a night's colony can come
-// from nowhere but the night before.
+// How far a player has got in a season. Only this file can make one, or read back one that was
+// kept, so a night's colony can come from nowhere but the night before.
 pub type Run {
   pub readonly season: SeasonNumber,
   pub readonly night: NightNumber,
@@ -41,6 +42,8 @@ pub type Run {
 }
   claim if @night == 1 { @bats == 900 }
   claim 300 <= @bats <= 600 + 300 * @night
+
+pub Run is Json
 
 pub fn Run.new(season: SeasonNumber) -> Run {
   claim result.season == season and result.night == 1 and result.bats == 900
