@@ -6,9 +6,17 @@ import ./panel { Controls, Tally }
 import ./sound
 import ./stage { Stage }
 import ./toolbar { Toolbar }
+import ./keeping
 
-// Nothing is saved but a win that the player has just earned, and the choice to mute.
-claim never uses Storage.set except [game.save_win, game.save_score, sound.toggle]
+// Nothing is saved but a win that the player has just earned, the run that it leaves waiting, and
+// the choice to mute.
+claim never uses Storage.set except [
+  game.save_win,
+  game.save_score,
+  keeping.keep,
+  keeping.release,
+  sound.toggle,
+]
 
 // Every tone starts in the one function that heeds that choice.
 claim never uses sound.start except [sound.play]

@@ -1,6 +1,7 @@
 // The page's state, and everything that changes it.
 import storage
 import ./events { Counts }
+import ./keeping
 import ./nights { NightIndex }
 import ./records { Records }
 import ./score { Best, Score }
@@ -8,7 +9,7 @@ import ./season { Run, SeasonNumber }
 import ./session { Session }
 import ./sound
 
-pub var current = session.watch(:night(0))
+pub var current = opening()
 
 live saved = storage.slot("records", Records {})
 pub live records = @saved.value
@@ -16,6 +17,10 @@ pub live records = @saved.value
 // This has a slot of its own, so that saving either kind of record can't touch the other.
 live saved_best = storage.slot("best_season", Best {})
 pub live best = @saved_best.value
+
+fn opening() -> Session {
+  session.watch(if keeping.held is some(run) { :season(run) } else { :night(0) })
+}
 
 pub fn run(seconds: F64) {
   claim if old @current.phase == :paused { identical(@current, old @current) }
@@ -33,11 +38,14 @@ pub fn run(seconds: F64) {
   if @current.hunt.outcome is some(:won(to_spare)) {
     match @current.venue {
       :night(index) => save_win(index, to_spare)
-      :season(played) => save_score(Score { season: played.season, nights: played.night, to_spare })
-    }
-
-    if @current.venue is :season(played) and played.night == season.last_night {
-      sound.play(:finale)
+      :season(played) => {
+        save_score(Score { season: played.season, nights: played.night, to_spare })
+        if played.after_win(to_spare) is some(next) {
+          keeping.keep(next)
+        } else {
+          sound.play(:finale)
+        }
+      }
     }
   }
 
@@ -75,6 +83,7 @@ pub fn choose_night(index: NightIndex) {
   claim @current.venue == :night(index) and @current.phase == :watching
 
   Window.focus("the-button")
+  keeping.release()
   @current = session.watch(:night(index))
 }
 
@@ -82,6 +91,7 @@ pub fn choose_season(number: SeasonNumber) {
   claim @current.is_showing(number, 1, 900)
 
   Window.focus("the-button")
+  keeping.release()
   @current = session.watch(:season(Run(number)))
 }
 
@@ -99,6 +109,9 @@ pub fn press() {
 
   before = events.counts_of(@current.hunt)
   @current.press(draw_season())
+
+  // No night can be tried twice in one run, so a reload mustn't undo its start.
+  if @current.phase == :playing { keeping.release() }
   play_sounds_since(before)
 }
 
@@ -122,6 +135,7 @@ pub fn pause() {
 pub fn restart() {
   claim @current.is_fresh_try(old @current.venue.restarted())
 
+  keeping.release()
   @current = session.play(@current.venue.restarted())
 }
 

@@ -55,17 +55,22 @@ fn frames_to_press(run: Run) -> List<Int> {
   presses
 }
 
-// Starts the night whose demonstration is showing, and wins it. Returns its bats to spare.
-fn win_night(tab: BrowserTab, run: Run) -> Int {
+// Starts the night whose demonstration is showing, and strikes on each of those frames.
+pub fn play_night(tab: BrowserTab, frames: [Int]) {
   tab.click("Start the hunt")
   var now = 0
-  for frame in frames_to_press(run) {
+  for frame in frames {
     wait(100ms * (frame - now))
     tab.press("space")
     now = frame
   }
 
   wait(300ms)
+}
+
+// Starts the night whose demonstration is showing, and wins it. Returns its bats to spare.
+pub fn win_night(tab: BrowserTab, run: Run) -> Int {
+  play_night(tab, frames_to_press(run))
   told = tab.texts(css(".banner p")).join(" ").words().list()
   told[(told.find("to") else panic("no win is shown")) - 1].to_int()
     else panic("no number is shown")

@@ -136,7 +136,7 @@ test "the help explains seasons" {
   expect tab.has_text(css("dialog"), "300 newcomers")
 }
 
-test "choosing one of the seven nights, or reloading, leaves the season" {
+test "choosing one of the seven nights, or reloading, leaves a season with no night won" {
   tab = start_season_hunt()
   if each(true, false) { choose_night(tab, 1) } else { tab.reload() }
   expect heading(tab) == "Night 1 The Feint" and tab.is_visible("Demonstration")

@@ -1,0 +1,203 @@
+import json
+import test_tabs { BrowserTab, becomes_true, css, open_tab, wait }
+import ./helpers {
+  choose_night, open_season, play_night, roster, small_game, tally, win_night, win_nights,
+}
+import ./season { Run }
+
+with test_tabs
+
+const old_records = `{"best":[[0,720]]}`
+const old_best = `{"score":{"season":7,"nights":3,"to_spare":410}}`
+
+fn heading(tab: BrowserTab) -> Text { tab.texts(css(".lesson h2")).join("") }
+
+// The night whose demonstration is showing, with its snakes and its colony.
+fn shown(tab: BrowserTab) -> Text {
+  expect tab.is_visible("Demonstration")
+  "{heading(tab)}, {roster(tab).size} snakes, {tally(tab)[4]}"
+}
+
+const the_feint = "Night 1 The Feint, 2 snakes, 900 in all"
+
+fn result(tab: BrowserTab) -> List<Text> { tab.texts(css(".banner :is(h2, p)")) }
+
+fn text_of(number: Int, night: Int, bats: Int) -> Text {
+  json.fill(`{"runs":[{"season":?,"night":?,"bats":?}]}`, number, night, bats)
+}
+
+// Reloads as someone who has got this far on an earlier visit.
+fn come_back_to(tab: BrowserTab, number: Int, night: Int, bats: Int) -> Run {
+  text = text_of(number, night, bats)
+  tab.store(:local, storage_key, text)
+  tab.reload()
+  wait(200ms)
+  json.decode<Kept>(text).runs[0]
+}
+
+fn after_winning(nights: Int) -> BrowserTab {
+  tab = small_game()
+  open_season(tab, "42")
+  expect win_nights(tab, 42, nights) == [634, 726][..nights]
+  tab
+}
+
+test "a reload on a win's result opens the next night, with the colony that it earned" {
+  set_time_limit(2m)
+  tab = after_winning(1)
+  tab.reload()
+  expect shown(tab) == "Season 42 Night 2 of 10, 2 snakes, 934 in all"
+  tab.press("space")
+  expect tally(tab) == ["904 inside", "30 flying", "0 caught", "0 escaped", "934 in all"]
+  expect roster(tab) == ["Coral next", "Jade hungry"] and tab.is_visible("Strike")
+}
+
+test "a year away, a demonstration's win and more reloads change neither the run nor the records" {
+  set_time_limit(3m)
+  first = after_winning(2)
+  wait(1500ms)
+  first.click("On to night 3")
+  first.store(:local, "records", old_records)
+  snakes = roster(first)
+  first.close()
+  wait(24h * 365)
+  tab = small_game()
+  expect roster(tab) == snakes
+  expect becomes_true(15s, () => tab.is_visible("3 caught"))
+  for _ in 0..3 {
+    expect shown(tab) == "Season 42 Night 3 of 10, 3 snakes, 1026 in all"
+    expect tab.is_visible("Your best is 2 nights with 726 to spare, in season 42.")
+    expect tab.stored(:local, "records") == old_records
+    tab.reload()
+  }
+}
+
+test "a win with none to spare is carried on with 300 bats, and a lost night isn't carried on" {
+  set_time_limit(3m)
+  tab = small_game()
+  _ = come_back_to(tab, 7, 4, 480)
+
+  // The last snake takes a pup that's still in the air once the cave is empty.
+  play_night(tab, [33, 41, 49, 204])
+  expect result(tab)[1] == "0 to spare + 300 newcomers = 300 bats for night 5"
+  tab.reload()
+  expect shown(tab) == "Season 7 Night 5 of 10, 3 snakes, 300 in all"
+  tab.press("space")
+  wait(25s)
+  expect result(tab)[..2]
+    == ["A hungry night ends the season", "Season 7: 4 nights with 0 to spare."]
+  tab.reload()
+  expect shown(tab) == the_feint
+}
+
+test "a ninth win is carried on, and a tenth isn't" {
+  set_time_limit(3m)
+  tab = small_game()
+  ninth = come_back_to(tab, 7, 9, 1294)
+  expect win_night(tab, ninth) == 1015
+  tab.reload()
+  wait(200ms)
+  expect shown(tab) == "Season 7 Night 10 of 10, 5 snakes, 1315 in all"
+  _ = win_night(tab, ninth.after_win(1015) else panic("the season is over"))
+  expect result(tab)[..2] == ["The season is complete", "Season 7: 10 nights with 1019 to spare."]
+  tab.reload()
+  expect shown(tab) == the_feint
+}
+
+fn abandon(tab: BrowserTab, way: Str) {
+  match way {
+    "night" => choose_night(tab, 3)
+    "draw" => tab.click("Season")
+    "r" => tab.press("r")
+    number => open_season(tab, number)
+  }
+}
+
+test "a run that's abandoned on a win's result isn't carried on, and the best still counts" {
+  set_time_limit(4m)
+  tab = after_winning(2)
+  abandon(tab, each("night", "43", "r"))
+  tab.reload()
+  expect shown(tab) == the_feint
+  open_season(tab, "8")
+  expect tab.is_visible("Your best is 2 nights with 726 to spare, in season 42.")
+}
+
+test "a run that has been carried on can be abandoned in every way" {
+  set_time_limit(2m)
+  tab = small_game()
+  for way in ["night", "draw", "42", "r"] {
+    _ = come_back_to(tab, 42, 3, 1026)
+    abandon(tab, way)
+    tab.reload()
+    expect shown(tab) == the_feint
+  }
+}
+
+test "a win in a season that's chosen later is carried on in the first one's place" {
+  set_time_limit(3m)
+  tab = after_winning(2)
+  open_season(tab, "43")
+  expect win_nights(tab, 43, 1) == [735]
+  tab.reload()
+  expect shown(tab) == "Season 43 Night 2 of 10, 2 snakes, 1035 in all"
+  tab.press("r")
+  tab.reload()
+  expect shown(tab) == the_feint
+}
+
+test "a reload can't give a second try at a night that has been started" {
+  set_time_limit(2m)
+  tab = small_game()
+  for moment in ["playing", "paused", "storage full"] {
+    _ = come_back_to(tab, 42, 3, 1026)
+    tab.set_storage_full(moment == "storage full")
+    tab.press("space")
+    if moment == "paused" { tab.press("p") }
+    tab.reload()
+    expect shown(tab) == the_feint
+  }
+}
+
+test "the help, muting, a refused number and a hidden tab don't end a run that's waiting" {
+  set_time_limit(2m)
+  tab = small_game()
+  _ = come_back_to(tab, 42, 3, 1026)
+  for key in ["m", "p", "?"] { tab.press(key) }
+  tab.click("Back to the cave")
+  open_season(tab, "0")
+  tab.hide()
+  tab.show()
+  tab.reload()
+  expect shown(tab) == "Season 42 Night 3 of 10, 3 snakes, 1026 in all"
+}
+
+test "a damaged run isn't carried on, and the stars and the best still count" {
+  set_time_limit(2m)
+  tab = small_game()
+  tab.store(:local, "records", old_records)
+  tab.store(:local, "best_season", old_best)
+  cut_short: Text = `{"runs":[{"season":42,"night":3,"bats":102`
+  for text in [cut_short, text_of(10000, 3, 1026), text_of(42, 11, 1026), text_of(42, 3, 299)] {
+    tab.store(:local, storage_key, text)
+    tab.reload()
+    expect shown(tab) == the_feint and tab.count(css("nav button:first-of-type .earned")) == 3
+    open_season(tab, "42")
+    expect tab.is_visible("Your best is 3 nights with 410 to spare, in season 7.")
+  }
+
+  // The next win is kept in its place.
+  _ = win_nights(tab, 42, 1)
+  tab.reload()
+  expect shown(tab) == "Season 42 Night 2 of 10, 2 snakes, 934 in all"
+}
+
+test "a season can be played in a browser that keeps nothing" {
+  set_time_limit(3m)
+  tab = small_game()
+  tab.set_storage_full(true)
+  open_season(tab, "42")
+  expect win_nights(tab, 42, 2) == [634, 726]
+  tab.reload()
+  expect shown(tab) == the_feint
+}
