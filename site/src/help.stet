@@ -45,6 +45,11 @@ pub view Help() {
         " A lost night ends the season, and Restart goes back to its first night. Your score is the"
         " nights won, and then the bats to spare on the last of them."
       </li>
+      <li>
+        <b>"Carry on another day."</b>
+        " Once you've won a night, you can close the page, and it will open on the next one. Closing"
+        " it in the middle of a hunt ends the run."
+      </li>
     </ul>
     <shortcuts.Sheet commands={commands.all}/>
     <footer>

@@ -10,6 +10,9 @@ live saved = storage.slot(storage_key, Kept {})
 // This tab's run, if it's being kept. The page opens with the newest.
 pub var held: KeptRun? = @saved.value.newest()
 
+// Whether it's from an earlier visit.
+pub var is_carried_on = @held is not none
+
 pub fn keep(run: KeptRun) {
   @saved.change(it => it.add(run))
   @held = run
@@ -17,6 +20,7 @@ pub fn keep(run: KeptRun) {
 
 // From now on, a reload won't bring this tab's run back.
 pub fn release() {
+  @is_carried_on = false
   run = @held.take() else return
   _ = @saved.change(it => it.remove(run))
 

@@ -7,6 +7,7 @@ import ./season { Run }
 
 with test_tabs
 
+const carried_on = "Your run has been carried on."
 const old_records = `{"best":[[0,720]]}`
 const old_best = `{"score":{"season":7,"nights":3,"to_spare":410}}`
 
@@ -47,7 +48,9 @@ test "a reload on a win's result opens the next night, with the colony that it e
   tab = after_winning(1)
   tab.reload()
   expect shown(tab) == "Season 42 Night 2 of 10, 2 snakes, 934 in all"
+    and tab.is_visible(carried_on)
   tab.press("space")
+  expect not tab.is_visible(carried_on)
   expect tally(tab) == ["904 inside", "30 flying", "0 caught", "0 escaped", "934 in all"]
   expect roster(tab) == ["Coral next", "Jade hungry"] and tab.is_visible("Strike")
 }
@@ -58,6 +61,7 @@ test "a year away, a demonstration's win and more reloads change neither the run
   wait(1500ms)
   first.click("On to night 3")
   first.store(:local, "records", old_records)
+  expect not first.is_visible(carried_on)
   snakes = roster(first)
   first.close()
   wait(24h * 365)
@@ -67,7 +71,7 @@ test "a year away, a demonstration's win and more reloads change neither the run
   for _ in 0..3 {
     expect shown(tab) == "Season 42 Night 3 of 10, 3 snakes, 1026 in all"
     expect tab.is_visible("Your best is 2 nights with 726 to spare, in season 42.")
-    expect tab.stored(:local, "records") == old_records
+    expect tab.stored(:local, "records") == old_records and tab.is_visible(carried_on)
     tab.reload()
   }
 }
@@ -129,8 +133,9 @@ test "a run that has been carried on can be abandoned in every way" {
   for way in ["night", "draw", "42", "r"] {
     _ = come_back_to(tab, 42, 3, 1026)
     abandon(tab, way)
+    expect not tab.is_visible(carried_on)
     tab.reload()
-    expect shown(tab) == the_feint
+    expect shown(tab) == the_feint and not tab.is_visible(carried_on)
   }
 }
 
@@ -200,4 +205,27 @@ test "a season can be played in a browser that keeps nothing" {
   expect win_nights(tab, 42, 2) == [634, 726]
   tab.reload()
   expect shown(tab) == the_feint
+}
+
+test "Enter, the button or the picture starts a night that's carried on, and the line goes" {
+  set_time_limit(2m)
+  tab = small_game()
+  for way in ["enter", "Start the hunt", css("canvas")] {
+    _ = come_back_to(tab, 42, 3, 1026)
+    expect tab.texts(css("[role=status] p")) == [carried_on]
+    if way == "enter" { tab.press(way) } else { tab.click(way) }
+    expect tab.is_visible("996 inside") and not tab.is_visible(carried_on)
+  }
+}
+
+test "the line is in view and clear of the button, even in the smallest windows" {
+  set_time_limit(2m)
+  tab = small_game()
+  for (width, height) in [(320, 256), (390, 360), (560, 256), (667, 375), (320, 640), (929, 513)] {
+    tab.resize(width, height)
+    _ = come_back_to(tab, 42, 10, 3600)
+    (line, button) = (tab.bounding_box(css(".news")), tab.bounding_box("Start the hunt"))
+    expect line.x >= 0.0 and line.y >= 0.0 and line.y + line.height <= F64(height)
+    expect line.y + line.height <= button.y or line.x + line.width <= button.x
+  }
 }

@@ -134,6 +134,7 @@ test "the help explains seasons" {
   tab.press("?")
   expect tab.is_visible("Make one colony last a season")
   expect tab.has_text(css("dialog"), "300 newcomers")
+  expect tab.is_visible("Carry on another day.")
 }
 
 test "choosing one of the seven nights, or reloading, leaves a season with no night won" {

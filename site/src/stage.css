@@ -16,7 +16,7 @@ canvas {
   -webkit-tap-highlight-color: transparent;
 }
 
-.caption, .banner { position: absolute; pointer-events: none }
+.caption, .news, .banner { position: absolute; pointer-events: none }
 
 .caption {
   inset: auto auto 3% 1.5%;
@@ -25,6 +25,17 @@ canvas {
   font-size: clamp(0.55rem, 1.2vw, 0.8rem);
   letter-spacing: 0.18em;
   text-transform: uppercase;
+}
+
+/* This is in the top corner, where it hides no ring and the big button never covers it. */
+.news {
+  inset: 2% auto auto 1%;
+  margin: 0;
+  padding: 0.2em 0.6em;
+  border-radius: 0.6em;
+  background: rgb(17 13 28 / 0.88);
+  color: var(--gold);
+  font-size: clamp(0.75rem, 1.6vw, 1.1rem);
 }
 
 .banner {

@@ -1,6 +1,7 @@
 // The canvas, and the loop that keeps it moving.
 import browser
 import ./game
+import ./keeping
 import ./nights { NightIndex }
 import ./paint/scene { Painter }
 import ./season_result { SeasonResult }
@@ -17,7 +18,10 @@ pub view Stage() {
       on.mount={await animate(element)}
     ></canvas>
     if game.current.phase == :watching { <p class="caption">"Demonstration"</p> }
-    <div role="status"><Banner/></div>
+    <div role="status">
+      if keeping.is_carried_on { <p class="news">"Your run has been carried on."</p> }
+      <Banner/>
+    </div>
   </div>
 }
 
