@@ -83,7 +83,7 @@ pub fn choose_night(index: NightIndex) {
   claim @current.venue == :night(index) and @current.phase == :watching
 
   Window.focus("the-button")
-  keeping.release()
+  _ = keeping.release()
   @current = session.watch(:night(index))
 }
 
@@ -91,7 +91,7 @@ pub fn choose_season(number: SeasonNumber) {
   claim @current.is_showing(number, 1, 900)
 
   Window.focus("the-button")
-  keeping.release()
+  _ = keeping.release()
   @current = session.watch(:season(Run(number)))
 }
 
@@ -110,8 +110,12 @@ pub fn press() {
   before = events.counts_of(@current.hunt)
   @current.press(draw_season())
 
-  // No night can be tried twice in one run, so a reload mustn't undo its start.
-  if @current.phase == :playing { keeping.release() }
+  // No night can be tried twice in one run, whether after a reload or in another tab.
+  if @current.phase == :playing and not keeping.release() {
+    keeping.catch_up()
+    @current = opening()
+  }
+
   play_sounds_since(before)
 }
 
@@ -135,7 +139,7 @@ pub fn pause() {
 pub fn restart() {
   claim @current.is_fresh_try(old @current.venue.restarted())
 
-  keeping.release()
+  _ = keeping.release()
   @current = session.play(@current.venue.restarted())
 }
 

@@ -229,3 +229,78 @@ test "the line is in view and clear of the button, even in the smallest windows"
     expect line.y + line.height <= button.y or line.x + line.width <= button.x
   }
 }
+
+const overtaken = "Your run has moved on in another tab."
+
+test "when two tabs show one run, only the first to start its night can play it" {
+  set_time_limit(2m)
+  winner = after_winning(1)
+  wait(1500ms)
+  winner.click("On to night 2")
+  visitor = small_game()
+  (first, second) = each((winner, visitor), (visitor, winner))
+  first.press("space")
+  second.press("space")
+  expect first.is_visible("904 inside") and first.is_visible("Strike")
+  expect shown(second) == the_feint and second.is_visible(overtaken)
+  second.press("space")
+  expect second.is_visible("870 inside") and not second.is_visible(overtaken)
+}
+
+test "a tab that has slept through later wins catches up with them, and can't undo them" {
+  set_time_limit(2m)
+  tab = small_game()
+  _ = come_back_to(tab, 42, 3, 1026)
+  tab.store(:local, storage_key, text_of(42, 5, 1179), is_heard: false)
+  if each(true, false) {
+    tab.press("space")
+    expect tab.is_visible(overtaken)
+  } else {
+    tab.press("r")
+    tab.reload()
+  }
+
+  expect shown(tab) == "Season 42 Night 5 of 10, 3 snakes, 1179 in all"
+  tab.press("space")
+  expect tab.is_visible("1149 inside")
+  tab.reload()
+  expect shown(tab) == the_feint
+}
+
+test "two tabs with runs of their own don't end each other's" {
+  set_time_limit(3m)
+  other = small_game()
+  tab = after_winning(1)
+  expect shown(other) == the_feint
+  open_season(other, "43")
+  _ = win_nights(other, 43, 1)
+  other.reload()
+  expect shown(other) == "Season 43 Night 2 of 10, 2 snakes, 1035 in all"
+  for _ in 0..2 { tab.press("space") }
+  expect tab.is_visible("904 inside") and tab.is_visible("Strike")
+  other.press("space")
+  expect other.is_visible("1005 inside") and other.is_visible("Strike")
+}
+
+test "an open page plays on if its kept run is erased or damaged" {
+  set_time_limit(2m)
+  tab = small_game()
+  _ = come_back_to(tab, 42, 3, 1026)
+  text: Str? = each(none, "bats")
+  tab.store(:local, storage_key, text, is_heard: each(true, false))
+  tab.press("space")
+  expect tab.is_visible("996 inside") and tab.is_visible("Strike")
+}
+
+test "a run that the browser refused plays on, whatever another tab has kept since" {
+  set_time_limit(2m)
+  tab = small_game()
+  tab.set_storage_full(true)
+  open_season(tab, "42")
+  _ = win_nights(tab, 42, 1)
+  tab.set_storage_full(false)
+  tab.store(:local, storage_key, text_of(7, 5, 300))
+  wait(1500ms)
+  for _ in 0..2 { tab.press("space") }
+  expect tab.is_visible("904 inside") and tab.is_visible("Strike")
+}

@@ -19,7 +19,7 @@ pub view Stage() {
     ></canvas>
     if game.current.phase == :watching { <p class="caption">"Demonstration"</p> }
     <div role="status">
-      if keeping.is_carried_on { <p class="news">"Your run has been carried on."</p> }
+      if keeping.news is some(news) { <p class="news">{news.line}</p> }
       <Banner/>
     </div>
   </div>
