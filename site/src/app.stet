@@ -2,11 +2,11 @@ import widgets/tooltips
 import ./commands
 import ./game
 import ./help { Help }
+import ./keeping
 import ./panel { Controls, Tally }
 import ./sound
 import ./stage { Stage }
 import ./toolbar { Toolbar }
-import ./keeping
 
 // Nothing is saved but a win that the player has just earned, the run that it leaves waiting, and
 // the choice to mute.
@@ -17,6 +17,8 @@ claim never uses Storage.set except [
   keeping.release,
   sound.toggle,
 ]
+
+claim never uses keeping.keep except [game.save_run]
 
 // Every tone starts in the one function that heeds that choice.
 claim never uses sound.start except [sound.play]

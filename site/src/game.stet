@@ -19,6 +19,11 @@ live saved_best = storage.slot("best_season", Best {})
 pub live best = @saved_best.value
 
 fn opening() -> Session {
+  claim match keeping.held {
+    some(kept) => result.is_showing(kept.season, kept.night, kept.bats)
+    none => result.venue == :night(0) and result.phase == :watching
+  }
+
   session.watch(if keeping.held is some(run) { :season(run) } else { :night(0) })
 }
 
@@ -39,12 +44,9 @@ pub fn run(seconds: F64) {
     match @current.venue {
       :night(index) => save_win(index, to_spare)
       :season(played) => {
+        if played.after_win(to_spare) is some(next) { save_run(next) }
         save_score(Score { season: played.season, nights: played.night, to_spare })
-        if played.after_win(to_spare) is some(next) {
-          keeping.keep(next)
-        } else {
-          sound.play(:finale)
-        }
+        if played.night == season.last_night { sound.play(:finale) }
       }
     }
   }
@@ -79,8 +81,24 @@ fn save_score(earned: Score) {
   })
 }
 
+// Whether the player has just won the night before `next`, and earned its colony.
+spec fn is_earned(next: Run, by: Session) -> Bool {
+  by.phase == :finished
+    and by.venue is :season(played)
+    and by.hunt.outcome is some(:won(to_spare))
+    and (next.season, next.night, next.bats) == (played.season, played.night + 1, to_spare + 300)
+}
+
+// And only the night that such a win leads to can be kept for another visit.
+fn save_run(next: Run) {
+  proved require is_earned(next, @current)
+
+  keeping.keep(next)
+}
+
 pub fn choose_night(index: NightIndex) {
   claim @current.venue == :night(index) and @current.phase == :watching
+  claim keeping.held is none
 
   Window.focus("the-button")
   _ = keeping.release()
@@ -89,6 +107,7 @@ pub fn choose_night(index: NightIndex) {
 
 pub fn choose_season(number: SeasonNumber) {
   claim @current.is_showing(number, 1, 900)
+  claim keeping.held is none
 
   Window.focus("the-button")
   _ = keeping.release()
@@ -107,16 +126,18 @@ pub fn press() {
   claim Session.press.calls.size == 1
   claim never uses Session.run
 
+  // A night that has been started isn't held for a second try.
+  claim if @current.phase == :playing { keeping.held is none and keeping.news is none }
+
   before = events.counts_of(@current.hunt)
   @current.press(draw_season())
+  play_sounds_since(before)
 
   // No night can be tried twice in one run, whether after a reload or in another tab.
   if @current.phase == :playing and not keeping.release() {
     keeping.catch_up()
     @current = opening()
   }
-
-  play_sounds_since(before)
 }
 
 fn draw_season() -> SeasonNumber {
@@ -138,6 +159,7 @@ pub fn pause() {
 
 pub fn restart() {
   claim @current.is_fresh_try(old @current.venue.restarted())
+  claim keeping.held is none
 
   _ = keeping.release()
   @current = session.play(@current.venue.restarted())

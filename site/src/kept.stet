@@ -7,7 +7,7 @@ pub type KeptRun = Run where it.night > 1
 
 // There's only more than one if seasons have been played in several tabs. The newest is last.
 pub data Kept { runs: List<KeptRun> = [] }
-pub Kept is Json
+pub Kept is Json { is_saved = true }
 
 pub fn Kept.newest(self) -> KeptRun? { @runs.last() }
 
