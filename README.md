@@ -44,8 +44,8 @@ A season is ten new caves, and one colony that has to last through them.
 - **Its colony** is 900 bats on the first night, and then the bats that were to spare the night before and 300 newcomers. A night is played by the rules above, starts with 30 bats out, and has no coach or stars.
 - **Every night can be won,** with any colony that can be brought to it. It opens within half a second, on a demonstration that costs no bats, wins, and has a gold bat among its meals. Each cave is built around those strikes, which win before the 300th bat is out, so a larger colony makes no difference to them. A snake that's left until last may not get a pup from a small colony.
 - **Its end.** One lost night ends it, and winning the tenth completes it. The big button then starts the same season's first night at once, and Restart does that at any time, so no night can be tried twice in one run. Choosing a night or a season abandons the run, and so does reloading or closing the page in the middle of a hunt.
-- **Carrying it on.** The browser keeps a run from the moment that one of its first nine nights is won until the next is started, however long that takes. Meanwhile the page opens on that next night's demonstration, with the same caves, colony and score as if it had stayed open, and a line says so until the night is started. Coming back never changes the stars or the best. With no run kept, or a damaged one, the page opens on the first of the seven nights. If the browser refuses to keep anything, a season can still be played.
-- **In several tabs,** each run is kept, and the page opens on the one that was won last. A tab only ends the run that it's showing. If two show the same run, the first to start or abandon it decides, and the other can't then play that night.
+- **Carrying it on.** The browser keeps a run from the moment that one of its first nine nights is won until the next is started, however long that takes. Meanwhile the page opens on that next night's demonstration, with the same caves, colony and score as if it had stayed open, and a line says so until the night is started. Coming back never changes the stars or the best. With no run kept, or a damaged one, the page opens on the first of the seven nights. If the browser refuses to keep anything, a season can still be played. A browser that's killed outright may lose its last minute of saves.
+- **In several tabs,** each run is kept, and the page opens on the one that was won last. A tab only ends the run that it's showing. If two show the same run, the first to start or abandon it decides. When the other tries to start that night, it says that the run has moved on, and shows what a reload would.
 - **Its score** is the nights won, and then the bats to spare on the last of them. The browser keeps the best, with its season's number, as soon as each night is won. A tie keeps the earlier one. Seasons and the seven nights never change each other's records.
 
 ## The rules that it keeps
@@ -76,9 +76,12 @@ These are proved, for every input, of calls that return. Distances are in a pict
 | After a lost night or a tenth win, the button starts the same season's first night, with 900 bats, and so does a restart at any time. | venue.stet, session.stet, game.stet |
 | A season's cave depends on nothing but the two numbers, apart from its colony's size. It has that night's number of snakes, no two of its rings overlap, and it has no coach. The snakes and rings are checked each time that a cave is made, and one that fails is drawn again. | caves.stet, plan.stet, venue.stet, session.stet |
 | A win scores its night and its bats to spare, and a loss keeps the score of the night before. A score replaces the best exactly when it has more nights, or as many with more to spare. | score.stet |
-| The page saves records only when the player has just won, and never for a demonstration. A win on one of the seven nights adds that night and its bats to spare to the records, and one in a season offers its score as the best. It saves nothing else but the choice to mute, and starts no sound while muted. | game.stet, app.stet, sound.stet, package.stet |
+| Only the night that the player's win leads to is ever kept, with that win's bats to spare and 300 more. It reads back as it was written, and is written under its own key, apart from the stars and the best. | game.stet, app.stet, keeping.stet, kept.stet |
+| Given the run that it has read, the page opens on the demonstration of that season and night, with that colony, and given none, on the first of the seven nights. So the rules above on caves, colonies and scores cover a run that's carried on. | game.stet |
+| Starting a night, restarting, or choosing a night or a season leaves the tab holding no run. A tab that holds none removes none. Removing a run from those that are kept takes out one copy of it, and no other run. | game.stet, keeping.stet, kept.stet |
+| The page saves records only when the player has just won, and never for a demonstration. A win on one of the seven nights adds that night and its bats to spare to the records, and one in a season offers its score as the best. It saves nothing else but kept runs and the choice to mute, and starts no sound while muted. | game.stet, app.stet, sound.stet, package.stet |
 
-The claims in game.stet, app.stet and sound.stet also rest on Stet's experimental model of a page.
+The claims in game.stet, app.stet, keeping.stet and sound.stet also rest on Stet's experimental model of a page.
 
 The proofs stop short of these, which are only tested.
 
@@ -91,7 +94,8 @@ The proofs stop short of these, which are only tested.
 - That every night of every season can be won. Each time that a cave is made, its demonstration is played with 300 bats, and the cave is drawn again unless that wins on a gold bat with bats to spare. slow/every_night.stet makes all 99,990. It finds that no two are alike, that none takes more than five attempts, and that each demonstration also wins on a gold bat with the largest colony. Colonies between those two are only sampled.
 - That every season has each kind of weather, which is tried for all 9,999, and that a cave has its night's weather.
 - That a win does reach the browser's storage, that saving it does nothing else to the records there, and that seasons and the seven nights keep to their own.
-- The page: that one key, click or tap is one press, that typing pauses a hunt and reaches nothing else, and its other controls, pausing when the tab is hidden, counts, result, stars and fit on a phone or in a small window, and pixels of the bats, snakes, rings, arrow and waterfall. Calm bats have a contrast of at least 3.5 to 1 with the wall, once they're out of the throat's shadow.
+- That a won run does reach the storage and is found again, that one that's started or abandoned does leave it, and that a damaged one isn't read. So it's only tested that neither a reload nor a second tab gives a second try at a night. Two tabs that start it within a few milliseconds might both get one, since a browser has no lock on its storage.
+- The page: that one key, click or tap is one press, that typing pauses a hunt and reaches nothing else, and its other controls, pausing when the tab is hidden, counts, result, stars, the line about a run that's carried on, and fit on a phone or in a small window, and pixels of the bats, snakes, rings, arrow and waterfall. Calm bats have a contrast of at least 3.5 to 1 with the wall, once they're out of the throat's shadow.
 - In test/browser.py, since a page test can't do them: that the hunt pauses when its window loses the focus, that a strike is heard, that the picture comes back after the browser wipes a canvas, and that a season opens within half a second. The two nights that take five attempts were timed by hand: at most 0.13 seconds, or 0.47 with the processor slowed four times.
 
 The rest of the picture has only been looked at. Tests cover which events call for a sound, apart from the tune that completes a season, but not how any of them sounds.
@@ -101,8 +105,8 @@ The rest of the picture has only been looked at. Tests cover which events call f
 It's all in site/src.
 
 - **Rules,** with no vars or views: world, stream, sight, bat, colony, snake and hunt. On top of those are nights, forecast, instinct (the coach), venue (a night of either kind), session (real time and the button), events and records.
-- **Seasons' rules:** season (its numbers and colony), climate, caves (which proposes a cave, with sketch's help), plan (which checks it) and score.
-- **State:** game, commands and sound.
+- **Seasons' rules:** season (its numbers and colony), climate, caves (which proposes a cave, with sketch's help), plan (which checks it), score and kept (the runs that are waiting between nights).
+- **State:** game, keeping (this tab's kept run), commands and sound.
 - **Views:** app, toolbar, season_picker, stage, season_result, panel, help and stars. paint/ draws the canvas.
 
-It uses Stet's look, icons, dialog, shortcuts and tooltips. Three parts that might have fitted were left. The result isn't a dialog, since a modal one would take the focus from the one button. Space and Enter aren't shortcuts, since they press that button, and have to give way to any other that has the focus. A refused number's message isn't a toast, since it belongs beside its field until that's corrected or left.
+It uses Stet's look, icons, dialog, shortcuts and tooltips. Three parts that might have fitted were left. The result isn't a dialog, since a modal one would take the focus from the one button. Space and Enter aren't shortcuts, since they press that button, and have to give way to any other that has the focus. A refused number's message isn't a toast, since it belongs beside its field until that's corrected or left. Nor is the line about a run that's carried on, since it has to stay until the night starts, and a toast would cover the big button in a small window.
