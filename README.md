@@ -76,7 +76,7 @@ These are proved, for every input, of calls that return. Distances are in a pict
 | After a lost night or a tenth win, the button starts the same season's first night, with 900 bats, and so does a restart at any time. | venue.stet, session.stet, game.stet |
 | A season's cave depends on nothing but the two numbers, apart from its colony's size. It has that night's number of snakes, no two of its rings overlap, and it has no coach. The snakes and rings are checked each time that a cave is made, and one that fails is drawn again. | caves.stet, plan.stet, venue.stet, session.stet |
 | A win scores its night and its bats to spare, and a loss keeps the score of the night before. A score replaces the best exactly when it has more nights, or as many with more to spare. | score.stet |
-| Only the night that the player's win leads to is ever kept, with that win's bats to spare and 300 more. It reads back as it was written, and is written under its own key, apart from the stars and the best. | game.stet, app.stet, keeping.stet, kept.stet |
+| A run is offered to the browser only when the player has just won, as the next night with that win's bats to spare and 300 more, and goes in as the newest. The kept runs' text reads back as it was written, and has its own key, apart from the stars and the best. | game.stet, app.stet, keeping.stet, kept.stet |
 | Given the run that it has read, the page opens on the demonstration of that season and night, with that colony, and given none, on the first of the seven nights. So the rules above on caves, colonies and scores cover a run that's carried on. | game.stet |
 | Starting a night, restarting, or choosing a night or a season leaves the tab holding no run. A tab that holds none removes none. Removing a run from those that are kept takes out one copy of it, and no other run. | game.stet, keeping.stet, kept.stet |
 | The page saves records only when the player has just won, and never for a demonstration. A win on one of the seven nights adds that night and its bats to spare to the records, and one in a season offers its score as the best. It saves nothing else but kept runs and the choice to mute, and starts no sound while muted. | game.stet, app.stet, sound.stet, package.stet |
