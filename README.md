@@ -50,7 +50,7 @@ A season is ten new caves, and one colony that has to last through them.
 
 ## The rules that it keeps
 
-These are proved, for every input, of calls that return. Distances are in a picture that's 1,200 wide, and a tick is a sixtieth of a second.
+These are proved for every input, so long as the code doesn't panic or hang. Distances are in a picture that's 1,200 wide, and a tick is a sixtieth of a second. A forecast is the game's trial of what a strike would do now.
 
 | Rule | Where |
 |-|-|
@@ -66,7 +66,7 @@ These are proved, for every input, of calls that return. Distances are in a pict
 | The first snake starts. The turn goes to the next hungry one along the row, and never to a fed one. A strike moves only that snake, and works exactly when it's ready and the hunt is still on. | hunt.stet |
 | A snake that misses is ready again after its climb, and not before. That takes a second and a half at first, never gets shorter, and is at most four and a half. A fed one stays fed. | snake.stet, hunt.stet |
 | A hunt is won when every snake is fed, with the bats that are inside just then to spare. It's lost when the last bat has gone with one still hungry. The result then never changes. | hunt.stet |
-| In play, a press makes one strike if the next snake is ready, and otherwise none. A press that starts or resumes a hunt makes none, and nor does time passing. | session.stet, game.stet |
+| In play, a press makes one strike if the next snake is ready, and otherwise none. A press that starts or resumes a hunt makes none, and nor does time passing. | session.stet |
 | A paused hunt stands still, and resumes just as it was. | session.stet, game.stet |
 | The player starts each try afresh, in that night's cave with 30 bats out, and it finishes exactly when its hunt is decided. On the seven nights, a win leads to the next, or from the seventh to a season, and a loss or a restart to another try. | session.stet, game.stet |
 | After every frame and press, the arrow's direction is what the forecast gives for the hunt as it stands. The coach says "Now!" only if that forecast is a catch. A forecast always ends. | session.stet, forecast.stet |
@@ -74,12 +74,13 @@ These are proved, for every input, of calls that return. Distances are in a pict
 | A season opens on the demonstration of its first night. A drawn number is from 1 to 9999, and isn't the open one. Typed text is taken exactly when, once trimmed, it's the digits of such a number. | season.stet, game.stet |
 | A season's first night has 900 bats. A win leads to the next night's demonstration, with the bats that were to spare and 300 more, however long its result was shown. | season.stet, venue.stet, session.stet |
 | After a lost night or a tenth win, the button starts the same season's first night, with 900 bats, and so does a restart at any time. | venue.stet, session.stet, game.stet |
-| A season's cave depends on nothing but the two numbers, apart from its colony's size. It has that night's number of snakes, no two of its rings overlap, and it has no coach. The snakes and rings are checked each time that a cave is made, and one that fails is drawn again. | caves.stet, plan.stet, venue.stet, session.stet |
+| A season's cave depends only on the season's number and the night's, apart from its colony's size. It has that night's number of snakes, no two of its rings overlap, and it has no coach. The snakes and rings are checked each time that a cave is made, and one that fails is drawn again. | caves.stet, plan.stet, venue.stet, session.stet |
 | A win scores its night and its bats to spare, and a loss keeps the score of the night before. A score replaces the best exactly when it has more nights, or as many with more to spare. | score.stet |
-| A run is offered to the browser only when the player has just won, as the next night with that win's bats to spare and 300 more, and goes in as the newest. The kept runs' text reads back as it was written, and has its own key, apart from the stars and the best. | game.stet, app.stet, keeping.stet, kept.stet |
-| Given the run that it has read, the page opens on the demonstration of that season and night, with that colony, and given none, on the first of the seven nights. So the rules above on caves, colonies and scores cover a run that's carried on. | game.stet |
-| Starting a night, restarting, or choosing a night or a season leaves the tab holding no run. A tab that holds none removes none. Removing a run from those that are kept takes out one copy of it, and no other run. | game.stet, keeping.stet, kept.stet |
-| The page saves records only when the player has just won, and never for a demonstration. A win on one of the seven nights adds that night and its bats to spare to the records, and one in a season offers its score as the best. It saves nothing else but kept runs and the choice to mute, and starts no sound while muted. | game.stet, app.stet, sound.stet, package.stet |
+| The page only tries to keep a new run when the player has just won a season's night. What it writes can be read back unchanged, and can't overwrite the stars or the best. | game.stet, app.stet, keeping.stet, kept.stet |
+| If the page finds a kept run, it opens on the demonstration of that season and night, with that colony. Otherwise it opens on the first of the seven nights. The rules above on caves, colonies and scores also cover a run that's carried on. | game.stet |
+| Starting a night, restarting, or choosing a night or a season never ends a kept run unless that tab was showing one. The tab then forgets it, but taking the right run out of storage is only tested. | game.stet, keeping.stet |
+| Stars and the best are saved only when the player has just won, never for a demonstration, and only with that win's night and bats to spare. The game saves nothing else but kept runs and the choice to mute. | game.stet, app.stet |
+| No sound starts while the game is muted. | sound.stet, app.stet, package.stet |
 
 The claims in game.stet, app.stet, keeping.stet and sound.stet also rest on Stet's experimental model of a page.
 
@@ -88,13 +89,14 @@ The proofs stop short of these, which are only tested.
 - The geometry that those rules rest on: distances, the stream's path, where a snake's head is, and how far and which way a swerve moves a bat once it has been sent up or down.
 - That a miss folds the stream toward or away from the next snake.
 - That the forecast is right. A catch that the coach promises is made, and the arrow keeps its rule, which is compared with a slow model in random hunts.
+- That the page goes on with the hunt that a press or a frame leaves. The rules above say what each does to a hunt, but no proof stops the page from then replacing it. It does so on purpose when a run has moved on in another tab.
 - That time does pass in play, at the same speed on every screen, and that a late press can't skip the result.
 - That the same presses at the same moments give the same hunt, by one recording of each night, and by comparing random sessions with a bare hunt.
 - That each of the seven nights can be won with three stars, that any snake that's left until last can feed on a pup, and that hammering the button seldom wins.
 - That every night of every season can be won. Each time that a cave is made, its demonstration is played with 300 bats, and the cave is drawn again unless that wins on a gold bat with bats to spare. slow/every_night.stet makes all 99,990. It finds that no two are alike, that none takes more than five attempts, and that each demonstration also wins on a gold bat with the largest colony. Colonies between those two are only sampled.
 - That every season has each kind of weather, which is tried for all 9,999, and that a cave has its night's weather.
 - That a win does reach the browser's storage, that saving it does nothing else to the records there, and that seasons and the seven nights keep to their own.
-- That a won run does reach the storage and is found again, that one that's started or abandoned does leave it, and that a damaged one isn't read. So it's only tested that neither a reload nor a second tab gives a second try at a night. Two tabs that start it within a few milliseconds might both get one, since a browser has no lock on its storage.
+- Which runs are in the browser's storage: that a win puts the right one there, that it's found again unless it's damaged, that it goes once it's started or abandoned, and that other tabs' runs stay. So it's only tested that neither a reload nor a second tab gives a second try at a night. Two tabs that start it at almost the same instant can both get one, and so can a browser that's killed outright. REVIEWS.md has two known bugs with several tabs, one of which loses runs.
 - The page: that one key, click or tap is one press, that typing pauses a hunt and reaches nothing else, and its other controls, pausing when the tab is hidden, counts, result, stars, the line about a run that's carried on, and fit on a phone or in a small window, and pixels of the bats, snakes, rings, arrow and waterfall. Calm bats have a contrast of at least 3.5 to 1 with the wall, once they're out of the throat's shadow.
 - In test/browser.py, since a page test can't do them: that the hunt pauses when its window loses the focus, that a strike is heard, that the picture comes back after the browser wipes a canvas, and that a season opens within half a second. The two nights that take five attempts were timed by hand: at most 0.13 seconds, or 0.47 with the processor slowed four times.
 
