@@ -13,6 +13,22 @@ import unittest
 
 CHROMIUM = os.environ.get("CHROME_PATH") or shutil.which("chromium")
 
+# The page gets a frame only when a test asks, so that a slow machine plays the same hunt.
+FRAMES_BY_HAND = """
+{
+  let now = 0, waiting = [];
+  window.painted = (ask => () => new Promise(done => ask(() => ask(done))))(requestAnimationFrame);
+  window.requestAnimationFrame = callback => waiting.push(callback);
+  window.passFrames = async count => {
+    for (let i = 0; i < count; i++) {
+      now += 100;
+      for (const callback of waiting.splice(0)) callback(now);
+      await scheduler.yield();
+    }
+  };
+}
+"""
+
 
 class QuietHandler(http.server.SimpleHTTPRequestHandler):
     def log_message(self, *_):
@@ -92,6 +108,10 @@ class Tab:
             width=width, height=height, deviceScaleFactor=pixel_ratio, mobile=False,
         )
 
+    def box(self, selector):
+        """Where an element is: its left, top, right, bottom, x, y, width and height."""
+        return self.run(f"document.querySelector({selector!r}).getBoundingClientRect().toJSON()")
+
     def close(self):
         # Chromium quits when its pipe closes.
         os.close(self.commands)
@@ -112,6 +132,33 @@ class InChromium(unittest.TestCase):
         self.addCleanup(self.tab.close)
         threading.Thread(target=server.serve_forever).start()
         self.addCleanup(server.shutdown)
+
+
+class FrameByFrame(InChromium):
+    """The game stands still until `wait` is called."""
+
+    def setUp(self):
+        super().setUp()
+        self.tab.run_before_each_page(FRAMES_BY_HAND)
+        self.tab.load()
+
+    def wait(self, frames):
+        """Lets the game run, at ten frames a second."""
+        self.tab.run(f"passFrames({frames})")
+
+    def come_back(self, **saved):
+        """Opens the page as someone would whose earlier visits saved just these values."""
+        self.tab.run("localStorage.clear()")
+        for key, value in saved.items():
+            self.tab.run(f"localStorage.setItem({key!r}, {json.dumps(value)!r})")
+        self.tab.load()
+        self.wait(2)
+
+    def come_back_to(self, season, night, bats):
+        self.come_back(runs={"runs": [{"season": season, "night": night, "bats": bats}]})
+
+    def texts(self, selector):
+        return self.tab.run(f"[...document.querySelectorAll({selector!r})].map(it => it.textContent)")
 
 
 def main():
