@@ -5,6 +5,22 @@ A browser moves such a touch to whichever control under the finger it takes to b
 """
 from chromium import FrameByFrame, main
 
+# Notes what each touch and its click were given to, and keeps them from the game.
+WHERE_TAPS_GO = """
+window.reached = [];
+for (const name of ["pointerdown", "mousedown", "click"]) {
+  addEventListener(name, event => {
+    const control = event.target.closest(".stage, button, input") ?? event.target;
+    reached.push(control.ariaLabel || control.id || control.className);
+    event.stopPropagation();
+    if (name != "pointerdown") event.preventDefault();
+  }, true);
+}
+"""
+
+# Each of the layouts, at its narrowest and at a common size.
+WINDOWS = [(320, 256), (360, 560), (390, 760), (560, 256), (844, 390), (705, 900), (1024, 768)]
+
 
 def middle(box):
     return (box["left"] + box["right"]) / 2, (box["top"] + box["bottom"]) / 2
@@ -20,10 +36,13 @@ class WithAFinger(FrameByFrame):
         self.come_back_to(season=42, night=2, bats=934)
         self.tab.run("painted()")
 
-    def tap(self, x, y, radius):
+    def touch(self, x, y, radius):
         finger = {"x": x, "y": y, "radiusX": radius, "radiusY": radius}
         self.tab.call("Input.dispatchTouchEvent", type="touchStart", touchPoints=[finger])
         self.tab.call("Input.dispatchTouchEvent", type="touchEnd", touchPoints=[])
+
+    def tap(self, x, y, radius):
+        self.touch(x, y, radius)
         self.tab.run("painted()")
 
     def hunt(self):
@@ -50,6 +69,37 @@ class WithAFinger(FrameByFrame):
             self.open_waiting_run(390, 760)
             self.tap(*middle(self.tab.box(".draw")), radius)
             self.assertRegex(self.texts(".lesson h2")[0], r"^Season (?!42 )\d+ Night 1 of 10$")
+
+    def controls(self):
+        return self.tab.run(
+            "[...document.querySelectorAll('header :is(button:enabled, input)')]"
+            ".map(it => [it.ariaLabel || it.className, it.getBoundingClientRect().toJSON()])"
+        )
+
+    def reached_by(self, x, y, radius):
+        self.touch(x, y, radius)
+        return set(self.tab.run("reached.splice(0)"))
+
+    def test_a_tap_goes_to_whatever_its_middle_is_in(self):
+        for window in WINDOWS:
+            self.open_waiting_run(*window)
+            self.tab.run(WHERE_TAPS_GO)
+            picture, button = self.tab.box("canvas"), self.tab.box("#the-button")
+            left, right = picture["left"] + 1, picture["right"] - 1
+            bottom = (button["top"] if window == (320, 256) else picture["bottom"]) - 1
+            columns = [middle(box)[0] for _, box in self.controls()]
+            columns = [left, right, *(x for x in columns if left < x < right)]
+            taps = [("stage", x, picture["top"] + depth) for x in columns for depth in (0.5, 3, 7)]
+            taps += [("stage", x, y) for x in (left, right) for y in (middle(picture)[1], bottom)]
+            taps += [(name, middle(box)[0], box["bottom"] - 3) for name, box in self.controls()]
+            strays = [
+                (meant, x, y, radius, reached)
+                for meant, x, y in taps
+                for radius in (12, 20)
+                if (reached := self.reached_by(x, y, radius)) != {meant}
+            ]
+            with self.subTest(window=window):
+                self.assertEqual(strays, [], f"{len(strays)} of {2 * len(taps)} taps strayed")
 
 
 main()
