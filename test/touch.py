@@ -70,6 +70,12 @@ class WithAFinger(FrameByFrame):
             self.tap(*middle(self.tab.box(".draw")), radius)
             self.assertRegex(self.texts(".lesson h2")[0], r"^Season (?!42 )\d+ Night 1 of 10$")
 
+    def test_a_tap_just_under_the_picture_does_nothing(self):
+        self.open_waiting_run(1024, 768)
+        picture = self.tab.box("canvas")
+        self.tap(middle(picture)[0], picture["bottom"] + 3, radius=20)
+        self.assertEqual(self.texts(".caption, .news"), ["Demonstration", "Your run has been carried on."])
+
     def controls(self):
         return self.tab.run(
             "[...document.querySelectorAll('header :is(button:enabled, input)')]"

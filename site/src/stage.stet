@@ -7,14 +7,20 @@ import ./paint/scene { Painter }
 import ./season_result { SeasonResult }
 import ./stars { Stars }
 
+// A browser gives a finger's touch to the nearest thing under it that takes clicks. So the picture
+// has to take them, or the toolbar would get the taps along its top.
 pub view Stage() {
-  <div class="stage">
+  <div
+    class="stage"
+    role="presentation"
+    on.pointerdown={if event.button == 0 and is_inside(event) { game.press() }}
+    on.click={}
+  >
     <canvas
       width="1200"
       height="620"
       role="img"
       aria-label="Bats stream out of a cave at dusk, under a row of hanging snakes"
-      on.pointerdown={if event.button == 0 { game.press() }}
       on.mount={await animate(element)}
     ></canvas>
     if game.current.phase == :watching { <p class="caption">"Demonstration"</p> }
@@ -23,6 +29,11 @@ pub view Stage() {
       <Banner/>
     </div>
   </div>
+}
+
+// The picture is also given touches that are only near it.
+fn is_inside(event: PointerEvent) -> Bool {
+  0.0 <= event.x <= event.width and 0.0 <= event.y <= event.height
 }
 
 view Banner() {
