@@ -1,4 +1,4 @@
-import test_tabs { BoundingBox, BrowserTab, css, wait }
+import test_tabs { BoundingBox, BrowserTab, css, open_blank_tab, wait }
 import ./helpers { choose_night, follow_the_coach, open_game, start_hunt }
 
 with test_tabs
@@ -188,7 +188,9 @@ fn overlap(one: BoundingBox, other: BoundingBox) -> Bool {
 
 test "in any window from 320 by 256 up, the picture can be seen and each control can be tapped" {
   set_time_limit(2m)
-  tab = open_game()
+  tab = open_blank_tab()
+  if each(false, true) { tab.add_touch_screen() }
+  tab.visit("/")
   for width in [320, 390, 480, 559, 560, 704, 705, 801, 928, 929, 1280] {
     for height in [256, 360, 512, 513, 609, 800] {
       tab.resize(width, height)
