@@ -43,8 +43,12 @@ nav small { font-size: 0.65rem }
   h1 { position: absolute; clip-path: inset(50%) }
 }
 
+/* The tools are larger on a touch screen, and have to shrink to leave the seasons room. */
 @media (max-height: 38rem) and (width < 35rem) {
+  header { grid-template-columns: 1fr minmax(0, auto) }
   .seasons { grid-area: 1 / 1 }
+  .tools { max-width: 100% }
+  .tools button { flex-shrink: 1; min-width: 0 }
 }
 
 @media (max-height: 32rem) and (min-width: 35rem) {

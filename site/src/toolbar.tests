@@ -191,6 +191,7 @@ test "in any window from 320 by 256 up, the picture can be seen and each control
   tab = open_blank_tab()
   if each(false, true) { tab.add_touch_screen() }
   tab.visit("/")
+  tab.set_frame_rate(10)
   for width in [320, 390, 480, 559, 560, 704, 705, 801, 928, 929, 1280] {
     for height in [256, 360, 512, 513, 609, 800] {
       tab.resize(width, height)
