@@ -1,5 +1,5 @@
-import test_tabs { css, open_blank_tab, open_tab, wait }
-import ./helpers { follow_the_coach, open_game, roster, start_hunt, tally }
+import test_tabs { BrowserTab, css, open_blank_tab, open_tab, wait }
+import ./helpers { follow_the_coach, open_game, phone_with_waiting_run, roster, start_hunt, tally }
 
 with test_tabs
 
@@ -31,6 +31,54 @@ test "a tap makes exactly one snake lunge" {
   tab.tap("Start the hunt")
   tab.tap("Strike")
   expect roster(tab) == ["Jade lunging", "Coral next"]
+}
+
+const picture = css("canvas")
+const big_button = css("#the-button")
+
+// Puts a finger on the target, slides it up that far, and lifts it.
+fn slide(tab: BrowserTab, target: Str, pixels: F64) {
+  tab.finger_down(target, 150.0, 60.0)
+  tab.finger_move(target, 150.0, 60.0 - pixels)
+  tab.finger_up()
+}
+
+fn pinch(tab: BrowserTab, target: Str) {
+  tab.finger_down(target, 130.0, 40.0)
+  tab.finger_down(target, 170.0, 40.0, finger: 2)
+  tab.finger_move(target, 260.0, 40.0, finger: 2)
+  tab.finger_up(finger: 2)
+  tab.finger_up()
+}
+
+test "swipes and a pinch leave a waiting run alone, and a tap that slips starts it" {
+  set_time_limit(2m)
+  tab = phone_with_waiting_run()
+  top = tab.bounding_box(picture).y
+  slide(tab, picture, 100.0)
+  expect tab.bounding_box(picture).y < top and tab.is_visible("Demonstration")
+  slide(tab, big_button, 100.0)
+  pinch(tab, picture)
+  tab.reload()
+  expect tab.texts(css(".lesson h2")) == ["Season 42 Night 2 of 10"]
+  expect tab.is_visible("Demonstration") and tab.is_visible("934 in all")
+  slide(tab, picture, 3.0)
+  expect tab.is_visible("904 inside") and roster(tab) == ["Coral next", "Jade hungry"]
+}
+
+test "a finger strikes as it goes down, and only a tap resumes a paused hunt" {
+  set_time_limit(2m)
+  tab = phone_with_waiting_run()
+  tab.tap(picture)
+  tab.finger_down(picture, 150.0, 60.0)
+  expect roster(tab) == ["Coral lunging", "Jade next"]
+  tab.finger_up()
+  expect roster(tab) == ["Coral lunging", "Jade next"]
+  tab.tap("Pause or resume")
+  slide(tab, picture, 100.0)
+  expect tab.is_visible("Paused")
+  tab.tap(picture)
+  expect not tab.is_visible("Paused") and roster(tab) == ["Coral lunging", "Jade next"]
 }
 
 test "a held key and a right click don't spend the next snake's turn" {

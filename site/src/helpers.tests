@@ -1,4 +1,4 @@
-import test_tabs { BrowserTab, css, open_tab, wait }
+import test_tabs { BrowserTab, css, open_blank_tab, open_tab, wait }
 import ./season { Run, SeasonNumber }
 import ./session
 import ./venue { Venue }
@@ -15,6 +15,18 @@ pub fn open_game() -> BrowserTab {
 pub fn small_game() -> BrowserTab {
   tab = open_game()
   tab.resize(320, 640)
+  tab
+}
+
+// A touch screen that's small enough for the page to scroll, on night 2 of season 42.
+pub fn phone_with_waiting_run() -> BrowserTab {
+  tab = open_blank_tab()
+  tab.add_touch_screen()
+  tab.resize(360, 560)
+  tab.store(:local, "runs", `{"runs":[{"season":42,"night":2,"bats":934}]}`)
+  tab.visit("/")
+  tab.set_frame_rate(10)
+  wait(200ms)
   tab
 }
 
