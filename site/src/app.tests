@@ -1,5 +1,8 @@
 import test_tabs { BrowserTab, css, open_blank_tab, open_tab, wait }
-import ./helpers { follow_the_coach, open_game, phone_with_waiting_run, roster, start_hunt, tally }
+import ./helpers {
+  follow_the_coach, open_game, phone_with_waiting_run, roster, start_hunt, tally, win_night,
+}
+import ./season { Run }
 
 with test_tabs
 
@@ -79,6 +82,69 @@ test "a finger strikes as it goes down, and only a tap resumes a paused hunt" {
   expect tab.is_visible("Paused")
   tab.tap(picture)
   expect not tab.is_visible("Paused") and roster(tab) == ["Coral lunging", "Jade next"]
+}
+
+fn win_waiting_night(tab: BrowserTab) {
+  _ = win_night(tab, Run(42).after_win(634) else panic("the season is over"))
+}
+
+fn offer(tab: BrowserTab) -> Text { tab.texts(big_button).join("") }
+
+test "unless a hunt is running, a tap is one press and no other gesture is any" {
+  set_time_limit(4m)
+  tab = phone_with_waiting_run()
+  target = each(picture, big_button)
+  phase = each("watching", "paused", "finished")
+  if phase == "paused" {
+    for key in ["space", "p"] { tab.press(key) }
+  } else if phase == "finished" {
+    win_waiting_night(tab)
+    wait(1500ms)
+  }
+
+  before = offer(tab)
+  for gesture in ["up", "short", "down", "sideways", "pinch", "interrupted"] {
+    match gesture {
+      "up" => slide(tab, target, 100.0)
+      "short" => slide(tab, target, 25.0)
+      "down" => slide(tab, target, -100.0)
+      "pinch" => pinch(tab, target)
+      "sideways" => {
+        tab.finger_down(target, 150.0, 60.0)
+        tab.finger_move(target, 50.0, 60.0)
+        tab.finger_up()
+      }
+      else => {
+        tab.finger_down(target, 150.0, 60.0)
+        tab.cancel_touch()
+      }
+    }
+
+    expect (gesture, offer(tab)) == (gesture, before)
+  }
+
+  slide(tab, target, 5.0)
+  expect tab.is_visible(if phase == "finished" { "Start the hunt" } else { "Strike" })
+  expect not tab.has_text(css(".roster"), "lunging")
+}
+
+test "a finger that's still down when the game moves on makes no press as it lifts" {
+  set_time_limit(4m)
+  tab = phone_with_waiting_run()
+  target = each(picture, big_button)
+  change = each("start", "pause", "result")
+  if change == "pause" { tab.press("space") }
+  if change == "result" { win_waiting_night(tab) }
+  tab.finger_down(target, 150.0, 60.0)
+  match change {
+    "start" => tab.press("space")
+    "pause" => tab.press("p")
+    else => wait(1500ms)
+  }
+
+  before = (offer(tab), roster(tab))
+  tab.finger_up()
+  expect (offer(tab), roster(tab)) == before
 }
 
 test "a held key and a right click don't spend the next snake's turn" {
