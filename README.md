@@ -21,7 +21,9 @@ Should a run outlast a page that's closed in the middle of a hunt, as when a cal
 
 Press Space or Enter, tap the picture, or use the big button. The snake with the solid ring lunges, and bites inside that ring. If it misses it has to climb back, for a second and a half at first, and longer as it tires.
 
-Two fingers at once are two presses, and so spend two snakes' turns. Space strikes with Alt held, but with Shift it only works on the focused big button, as it's let go.
+In a running hunt, a finger strikes as it goes down, so two fingers at once are two presses, and spend two snakes' turns. At any other time only a tap is a press, and a swipe or a pinch just scrolls or zooms. The browser decides what's a tap, and allows for a slip of a few pixels. A pen counts as a finger. One touch is at most one press, and a finger that's still down when the button changes its job makes none as it lifts. A tap whose middle is in the picture is the picture's, however near the toolbar it is.
+
+Space strikes with Alt held, but with Shift it only works on the focused big button, as it's let go.
 
 - **Dark bats** swerve from a lunge that they see: up if they're above the ring, and down if they're below it.
 - **Gold bats** are in the middle of a swerve, and can't dodge again.

@@ -3,6 +3,7 @@ import ./climate
 import ./game
 import ./hunt { Hunt }
 import ./nights
+import ./pressing
 import ./season { last_night }
 import ./session { Session }
 
@@ -78,16 +79,16 @@ fn state_of(hunt: Hunt, index: Int) -> Literal {
   }
 }
 
-// Timing matters, so a pointer acts as it goes down. A click with no pointer behind it comes from
-// the keyboard or a screen reader. The button is never disabled, since it would lose the focus.
+// A click with no pointer behind it comes from the keyboard or a screen reader. The button is never
+// disabled, since it would lose the focus.
 view TheButton() {
   <button
     id="the-button"
     class="primary"
     class.resting={is_resting(game.current)}
     autofocus
-    on.pointerdown={if event.button == 0 { game.press() }}
-    on.click={if event.click_count == 0 { game.press() }}
+    on.pointerdown={pressing.hear_down(event)}
+    on.click={if event.click_count == 0 { game.press() } else { pressing.hear_click() }}
   >
     {label(game.current)}
     <small aria-hidden="true">"Space, or tap the picture"</small>

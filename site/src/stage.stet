@@ -4,6 +4,7 @@ import ./game
 import ./keeping
 import ./nights { NightIndex }
 import ./paint/scene { Painter }
+import ./pressing
 import ./season_result { SeasonResult }
 import ./stars { Stars }
 
@@ -13,8 +14,8 @@ pub view Stage() {
   <div
     class="stage"
     role="presentation"
-    on.pointerdown={if event.button == 0 and is_inside(event) { game.press() }}
-    on.click={}
+    on.pointerdown={if is_inside(event) { pressing.hear_down(event) }}
+    on.click={pressing.hear_click()}
   >
     <canvas
       width="1200"
