@@ -304,3 +304,30 @@ test "a run that the browser refused plays on, whatever another tab has kept sin
   for _ in 0..2 { tab.press("space") }
   expect tab.is_visible("904 inside") and tab.is_visible("Strike")
 }
+
+test "while saves are refused, starting or abandoning a run leaves another tab's" {
+  set_time_limit(3m)
+  second = small_game()
+  first = after_winning(1)
+  open_season(second, "43")
+  _ = win_nights(second, 43, 1)
+  second.reload()
+  for tab in [first, second] { tab.set_storage_full(true) }
+  (key, night) = each(("space", 2), ("r", 1))
+  second.press(key)
+  expect heading(second) == "Season 43 Night {night} of 10" and second.is_visible("Strike")
+  first.reload()
+  expect shown(first) == "Season 42 Night 2 of 10, 2 snakes, 934 in all"
+}
+
+test "while saves are refused, only the first of two tabs that show a run can play it" {
+  set_time_limit(2m)
+  first = after_winning(1)
+  first.reload()
+  second = small_game()
+  for tab in [first, second] { tab.set_storage_full(true) }
+  first.press("space")
+  expect first.is_visible("904 inside") and first.is_visible("Strike")
+  second.press("space")
+  expect shown(second) == the_feint and second.is_visible(overtaken)
+}
