@@ -3,10 +3,12 @@ import test_tabs { BrowserTab, becomes_true, css, open_tab, wait }
 import ./helpers {
   choose_night, open_season, play_night, roster, small_game, tally, win_night, win_nights,
 }
+import ./kept { Kept }
 import ./season { Run }
 
 with test_tabs
 
+const storage_key = "runs"
 const carried_on = "Your run has been carried on."
 const old_records = `{"best":[[0,720]]}`
 const old_best = `{"score":{"season":7,"nights":3,"to_spare":410}}`
