@@ -32,6 +32,13 @@ pub fn add(run: KeptRun) -> KeptRun? {
 
 // Returns false if another tab has already removed it.
 pub fn remove(run: KeptRun) -> Bool {
+  // Whatever the browser refuses, no other run is lost.
+  claim before store(rest) {
+    last stored() returned some(kept) and every other: KeptRun {
+      other == run or times_in(rest, other) == times_in(kept, other)
+    }
+  }
+
   // If what was kept has been erased or damaged, no other tab is to blame.
   var kept = stored() else return true
   if not kept.remove(run) { return false }
@@ -40,3 +47,5 @@ pub fn remove(run: KeptRun) -> Bool {
   if not store(kept) { _ = store(none) }
   true
 }
+
+spec fn times_in(kept: Kept?, run: KeptRun) -> Int { kept?.runs.count(it => it == run) else 0 }
