@@ -47,8 +47,14 @@ A season is ten new caves, and one colony that has to last through them.
 - **Every night can be won,** with any colony that can be brought to it. It opens within half a second, on a demonstration that costs no bats, wins, and has a gold bat among its meals. Each cave is built around those strikes, which win before the 300th bat is out, so a larger colony makes no difference to them. A snake that's left until last may not get a pup from a small colony.
 - **Its end.** One lost night ends it, and winning the tenth completes it. The big button then starts the same season's first night at once, and Restart does that at any time, so no night can be tried twice in one run. Choosing a night or a season abandons the run, and so does reloading or closing the page in the middle of a hunt.
 - **Carrying it on.** The browser keeps a run from the moment that one of its first nine nights is won until the next is started, however long that takes. Meanwhile the page opens on that next night's demonstration, with the same caves, colony and score as if it had stayed open, and a line says so until the night is started. Coming back never changes the stars or the best. With no run kept, or a damaged one, the page opens on the first of the seven nights. If the browser refuses to keep anything, a season can still be played. A browser that's killed outright may lose its last minute of saves.
-- **In several tabs,** each run is kept, and the page opens on the one that was won last. A tab only ends the run that it's showing. If two show the same run, the first to start or abandon it decides. When the other tries to start that night, it says that the run has moved on, and shows what a reload would.
+- **In several tabs,** each run is kept, and the page opens on the one that was won last. A tab only ends the run that it's showing. If two show the same run, the first to start or abandon it decides. When the other tries to start that night, it says that the run has moved on, and shows what a reload would. All of that holds while the browser refuses saves too, apart from the limits below.
 - **Its score** is the nights won, and then the bats to spare on the last of them. The browser keeps the best, with its season's number, as soon as each night is won. A tie keeps the earlier one. Seasons and the seven nights never change each other's records.
+
+## Limits
+
+- If the browser refuses to remove a run as well as to save, its night can still be played, but the run stays. A reload or another tab then gives a second try.
+- Earlier versions kept all the runs in one list. The page parts them when it opens, which takes a few saves, and so does a new win. If the browser refuses those, the runs still open, and none is lost. But for as long as it refuses, one that shares the list with another can't be removed, and so can be tried again. And if the site's data is erased under a tab that shows a run from that list, the tab says that it has moved on.
+- Two tabs that start one night at almost the same instant can both get a try. Of two that win at almost the same instant, only one may be kept.
 
 ## The rules that it keeps
 
@@ -109,8 +115,8 @@ The rest of the picture has only been looked at. Tests cover which events call f
 It's all in site/src.
 
 - **Rules,** with no vars or views: world, stream, sight, bat, colony, snake and hunt. On top of those are nights, forecast, instinct (the coach), venue (a night of either kind), session (real time and the button), events and records.
-- **Seasons' rules:** season (its numbers and colony), climate, caves (which proposes a cave, with sketch's help), plan (which checks it), score and kept (the runs that are waiting between nights).
-- **State:** game, keeping (this tab's kept run), commands and sound.
+- **Seasons' rules:** season (its numbers and colony), climate, caves (which proposes a cave, with sketch's help), plan (which checks it), score, kept (the runs that are waiting between nights) and shelf (where the browser keeps them).
+- **State:** game, keeping (this tab's kept run), pressing (touches and clicks), commands and sound.
 - **Views:** app, toolbar, season_picker, stage, season_result, panel, help and stars. paint/ draws the canvas.
 
 It uses Stet's look, icons, dialog, shortcuts and tooltips. Three parts that might have fitted were left. The result isn't a dialog, since a modal one would take the focus from the one button. Space and Enter aren't shortcuts, since they press that button, and have to give way to any other that has the focus. A refused number's message isn't a toast, since it belongs beside its field until that's corrected or left. Nor is the line about a run that's carried on, since it has to stay until the night starts, and a toast would cover the big button in a small window.

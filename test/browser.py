@@ -1,6 +1,6 @@
 #!/usr/bin/env python3
 """Runs the built site in Chromium, for what a page test has no step to do or see."""
-from chromium import InChromium, main
+from chromium import FrameByFrame, InChromium, main
 
 # This runs before the page does, and keeps what the tests can't otherwise reach.
 SPY = """
@@ -91,6 +91,17 @@ class InAHunt(InChromium):
                 with self.subTest(screen=screen, wiped=wiped):
                     self.tab.run(f"{wiped}.forEach(wipe)")
                     self.assertTrue(self.picture() == before, "the picture has changed")
+
+
+class WithAWaitingRun(FrameByFrame):
+    def test_its_night_can_be_played_if_the_browser_will_neither_save_nor_remove(self):
+        self.come_back_to(season=42, night=2, bats=934)
+        self.tab.run(
+            "Storage.prototype.setItem = Storage.prototype.removeItem ="
+            " () => { throw new DOMException('refused', 'SecurityError') }"
+        )
+        self.tab.press(" ")
+        self.assertEqual(self.texts(".lesson h2, .inside b"), ["904", "Season 42 Night 2 of 10"])
 
 
 main()

@@ -4,6 +4,7 @@ import ./game
 import ./help { Help }
 import ./keeping
 import ./panel { Controls, Tally }
+import ./shelf
 import ./sound
 import ./stage { Stage }
 import ./toolbar { Toolbar }
@@ -15,10 +16,12 @@ claim never uses Storage.set except [
   game.save_score,
   keeping.keep,
   keeping.release,
+  shelf.open,
   sound.toggle,
 ]
 
 claim never uses keeping.keep except [game.save_run]
+claim never uses shelf.add except [keeping.keep]
 
 // Every tone starts in the one function that heeds that choice.
 claim never uses sound.start except [sound.play]

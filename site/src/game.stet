@@ -20,11 +20,11 @@ pub live best = @saved_best.value
 
 fn opening() -> Session {
   claim match keeping.held {
-    some(kept) => result.is_showing(kept.season, kept.night, kept.bats)
+    some(kept) => result.is_showing(kept.run.season, kept.run.night, kept.run.bats)
     none => result.venue == :night(0) and result.phase == :watching
   }
 
-  session.watch(if keeping.held is some(run) { :season(run) } else { :night(0) })
+  session.watch(if keeping.held is some(kept) { :season(kept.run) } else { :night(0) })
 }
 
 pub fn run(seconds: F64) {

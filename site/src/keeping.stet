@@ -3,7 +3,7 @@ import ./kept { KeptRun }
 import ./shelf
 
 // This tab's run, if the browser is keeping it. The page opens with the newest.
-pub var held: KeptRun? = shelf.open()
+pub var held: shelf.Entry? = shelf.open()
 
 pub table News | line: Str {
   carried_on   | "Your run has been carried on."

@@ -8,6 +8,7 @@ import ./season { Run }
 
 with test_tabs
 
+// Earlier versions kept every run under this key, so most of these tests open one of theirs.
 const storage_key = "runs"
 const carried_on = "Your run has been carried on."
 const old_records = `{"best":[[0,720]]}`
@@ -253,7 +254,7 @@ test "a tab that has slept through later wins catches up with them, and can't un
   set_time_limit(2m)
   tab = small_game()
   _ = come_back_to(tab, 42, 3, 1026)
-  tab.store(:local, storage_key, text_of(42, 5, 1179), is_heard: false)
+  tab.store(:local, "runs/1", text_of(42, 5, 1179), is_heard: false)
   if each(true, false) {
     tab.press("space")
     expect tab.is_visible(overtaken)
@@ -289,7 +290,8 @@ test "an open page plays on if its kept run is erased or damaged" {
   tab = small_game()
   _ = come_back_to(tab, 42, 3, 1026)
   text: Str? = each(none, "bats")
-  tab.store(:local, storage_key, text, is_heard: each(true, false))
+  is_heard = each(true, false)
+  for key in tab.stored_keys(:local) { tab.store(:local, key, text, is_heard: is_heard) }
   tab.press("space")
   expect tab.is_visible("996 inside") and tab.is_visible("Strike")
 }
@@ -332,4 +334,17 @@ test "while saves are refused, only the first of two tabs that show a run can pl
   expect first.is_visible("904 inside") and first.is_visible("Strike")
   second.press("space")
   expect shown(second) == the_feint and second.is_visible(overtaken)
+}
+
+test "two runs that an earlier version kept outlast saves that are refused later" {
+  set_time_limit(2m)
+  tab = small_game()
+  runs = `{"runs":[{"season":42,"night":2,"bats":934},{"season":7,"night":5,"bats":300}]}`
+  tab.store(:local, storage_key, runs)
+  tab.reload()
+  tab.set_storage_full(true)
+  expect shown(tab) == "Season 7 Night 5 of 10, 3 snakes, 300 in all"
+  tab.press("space")
+  tab.reload()
+  expect shown(tab) == "Season 42 Night 2 of 10, 2 snakes, 934 in all"
 }

@@ -37,7 +37,7 @@ fn keep_as_before(numbers: [SmallSeason]) {
 fn use_up() -> List<Int> {
   var numbers = List<Int>()
   while open() is some(found) {
-    numbers.insert(0, found.season)
+    numbers.insert(0, found.run.season)
     expect remove(found)
   }
 
@@ -60,15 +60,67 @@ test "whenever saves are refused, tabs agree with a plain list of the runs that 
         }
         :reload => {
           tabs[turn.tab] = open()
-          expect tabs[turn.tab]?.season == waiting.last()
+          expect tabs[turn.tab]?.run.season == waiting.last()
         }
         :start => if tabs[turn.tab].take() is some(shown) {
-          expect remove(shown) == waiting.has(shown.season)
-          if waiting.find(shown.season) is some(at) { _ = waiting.remove(at) }
+          expect remove(shown) == waiting.has(shown.run.season)
+          if waiting.find(shown.run.season) is some(at) { _ = waiting.remove(at) }
         }
       }
     }
   }
 
   expect use_up().sorted() == waiting.sorted()
+}
+
+test "however few saves are allowed, moving runs to their own keys keeps each once, in order" (
+  earlier: List<SmallSeason>,
+  allowances: List<u8>,
+) {
+  keep_as_before(earlier)
+  for allowance in allowances {
+    with Storage = Grudging { saves_left: allowance % 8 } {
+      expect open()?.run.season == earlier.last()
+    }
+  }
+
+  expect Storage.keys(:local).size <= earlier.size + 2
+  expect keys().flat_map(key => stored(key)?.runs else []).map(run => Int(run.season)) == earlier
+}
+
+test "while saves are refused, an earlier version's only run is good for one try" {
+  keep_as_before([1])
+  with Storage = Grudging { saves_left: 0 } {
+    shown = open() else panic("no run was found")
+    expect remove(shown) and not remove(shown) and open() is none
+  }
+}
+
+test "while saves are refused, an earlier version's runs can be played, and none is lost" {
+  keep_as_before([1, 2])
+  with Storage = Grudging { saves_left: 0 } {
+    expect open() is some(shown) and shown.run.season == 2 and remove(shown)
+  }
+
+  expect use_up() == [1, 2]
+}
+
+test "a run that the browser won't remove can still be played, and ends if it allows a save" {
+  shown = add(second_night(42)) else panic("the run wasn't kept")
+  saves_left = each(0, 1)
+  with Storage = Grudging { saves_left, allows_removal: false } { expect remove(shown) }
+  expect use_up().size == 1 - saves_left
+}
+
+test "a damaged run can still be played by the tab that shows it, and spoils no other" {
+  other = add(second_night(7)) else panic("the run wasn't kept")
+  shown = add(second_night(42)) else panic("the run wasn't kept")
+  expect Storage.set(:local, shown.key, "bats")
+  expect remove(shown) and open() == other
+  expect remove(other) and not remove(other)
+}
+
+test "the run that was won last is found among more than nine" {
+  for number in 1..=12 { _ = add(second_night(number)) }
+  expect use_up() == [1, 2, 3, 4, 5, 6, 7, 8, 9, 10, 11, 12]
 }
