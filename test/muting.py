@@ -1,0 +1,79 @@
+#!/usr/bin/env python3
+"""Listens to the built site as it's muted, which a page test can't do."""
+from chromium import FrameByFrame, main
+
+# The page's sounds go on a tape in place of the speakers. It only moves when a test winds it on.
+TAPE = """
+window.tape = new OfflineAudioContext(1, 10 * 12800, 12800);
+window.AudioContext = function () { return tape; };
+
+let recording;
+const roll = () => recording ? tape.resume() : recording = tape.startRendering();
+window.windTo = seconds => {
+  const stopped = tape.suspend(seconds);
+  roll();
+  return stopped;
+};
+
+window.peakBetween = async (from, to) => {
+  if (tape.state != "closed") roll();
+  const samples = (await recording).getChannelData(0);
+  const part = samples.subarray(from * tape.sampleRate, to * tape.sampleRate);
+  return part.reduce((peak, sample) => Math.max(peak, Math.abs(sample)), 0);
+};
+"""
+
+
+class Muting(FrameByFrame):
+    def setUp(self):
+        super().setUp()
+        self.tab.resize(320, 640, 1)  # A small picture is quicker to draw.
+        self.tab.run_before_each_page(TAPE)
+
+    def wind_to(self, seconds):
+        self.tab.run(f"windTo({seconds})")
+
+    def peak(self, start, end):
+        """The loudest that it was between those seconds of the tape, from 0 to 1."""
+        return self.tab.run(f"peakBetween({start}, {end})")
+
+    def win_the_feint(self):
+        self.come_back()
+        self.tab.press(" ")
+        while not self.texts(".banner"):
+            if self.texts("#the-button")[0].startswith(("Feint!", "Now!")):
+                self.tab.press(" ")
+            self.wait(1)
+        self.assertEqual(self.texts(".banner h2"), ["Every snake is fed"])
+
+    def win_a_season(self):
+        self.come_back_to(season=7, night=10, bats=1315)
+        self.tab.press(" ")
+        for frames in (25, 15, 9, 15, 14, 36):
+            self.wait(frames)
+            self.tab.press(" ")
+        self.wait(3)
+        self.assertEqual(self.texts(".banner h2"), ["The season is complete"])
+
+    def press_m(self):
+        self.tab.press("m")
+
+    def click_mute(self):
+        self.tab.run("document.querySelector('[aria-label=Mute]').click()")
+
+    def test_muting_cuts_a_win_short_and_the_next_strike_is_heard_after_unmuting(self):
+        for win in (self.win_the_feint, self.win_a_season):
+            for mute in (self.press_m, self.click_mute):
+                with self.subTest(win=win.__name__, mute=mute.__name__):
+                    win()
+                    self.wind_to(0.25)
+                    mute()
+                    self.wind_to(5.25)
+                    for key in "mr ":
+                        self.tab.press(key)
+                    self.assertGreater(self.peak(0, 0.25), 0.1)
+                    self.assertEqual(self.peak(0.35, 5.25), 0)
+                    self.assertTrue(0.1 < self.peak(5.25, 10) < 0.5)
+
+
+main()
