@@ -150,7 +150,7 @@ class FrameByFrame(InChromium):
         """Opens the page as someone would whose earlier visits saved just these values."""
         self.tab.run("localStorage.clear()")
         for key, value in saved.items():
-            self.tab.run(f"localStorage.setItem({key!r}, {json.dumps(value)!r})")
+            self.tab.run(f"localStorage[{key!r}] = {json.dumps(value)!r}")
         self.tab.load()
         self.wait(2)
 

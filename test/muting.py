@@ -23,6 +23,13 @@ window.peakBetween = async (from, to) => {
 };
 """
 
+# A frame is a window of its own, so the page hears of its write as it would of another tab's.
+ANOTHER_TAB_MUTES = """new Promise(heard => {
+  addEventListener("storage", () => setTimeout(heard));
+  const frame = document.body.appendChild(document.createElement("iframe"));
+  frame.contentWindow.localStorage.setItem("muted", "true");
+})"""
+
 
 class Muting(FrameByFrame):
     def setUp(self):
@@ -36,6 +43,21 @@ class Muting(FrameByFrame):
     def peak(self, start, end):
         """The loudest that it was between those seconds of the tape, from 0 to 1."""
         return self.tab.run(f"peakBetween({start}, {end})")
+
+    def lunge(self):
+        self.come_back()
+        for _ in range(2):
+            self.tab.press(" ")
+
+    def miss(self):
+        self.lunge()
+        self.wait(3)
+
+    def lose(self):
+        self.come_back_to(season=7, night=5, bats=300)
+        self.tab.press(" ")
+        while not self.texts(".banner"):
+            self.wait(10)
 
     def win_the_feint(self):
         self.come_back()
@@ -60,6 +82,36 @@ class Muting(FrameByFrame):
 
     def click_mute(self):
         self.tab.run("document.querySelector('[aria-label=Mute]').click()")
+
+    def mute_in_another_tab(self):
+        self.tab.run(ANOTHER_TAB_MUTES)
+
+    def mute_while_saves_are_refused(self):
+        self.tab.run("Storage.prototype.setItem = () => { throw new Error('refused') }")
+        self.press_m()
+
+    def mute_and_unmute(self):
+        self.press_m()
+        self.press_m()
+
+    def test_however_the_game_is_muted_no_sound_goes_on_or_comes_back(self):
+        for sound in (self.lunge, self.miss, self.lose, self.win_the_feint, self.win_a_season):
+            for mute in (
+                self.press_m,
+                self.mute_in_another_tab,
+                self.mute_while_saves_are_refused,
+                self.mute_and_unmute,
+            ):
+                with self.subTest(sound=sound.__name__, mute=mute.__name__):
+                    sound()
+                    self.wind_to(0.05)
+                    mute()
+                    self.wind_to(0.1)
+                    if mute != self.mute_and_unmute:
+                        for key in "r ":
+                            self.tab.press(key)
+                    self.assertGreater(self.peak(0, 0.05), 0.1)
+                    self.assertEqual(self.peak(0.15, 10), 0)
 
     def test_muting_cuts_a_win_short_and_the_next_strike_is_heard_after_unmuting(self):
         for win in (self.win_the_feint, self.win_a_season):
