@@ -35,7 +35,7 @@ The arrow in the solid ring speaks only for the strike that the button would mak
 - It counts them only until the jaws close, a quarter of a second after the press. An alarm can spread further after that, and the arrow doesn't show it. So on some nights, about one arrow in twenty points the other way from most of the bats once the alarm has finished spreading.
 - It points the way that more of them go. With a tie, or with no such bat, there's no arrow. The coach's "Now!" takes its place.
 
-There are seven nights, all open from the start, and each is the same every time. Each opens with a demonstration, which can't be paused, even by someone who wants less motion. On the first two, a coach says when to strike, and time slows when a strike would catch. Bats that are still in the air can be caught after the last has come out, so a night is only lost when those have gone too. Such a win has none to spare, and earns one star. Stars go by how many were still inside at the last bite, and the browser keeps your best. P pauses, R restarts, M mutes and ? shows the help.
+There are seven nights, all open from the start, and each is the same every time. Each opens with a demonstration, which can't be paused, even by someone who wants less motion. On the first two, a coach says when to strike, and time slows when a strike would catch. Bats that are still in the air can be caught after the last has come out, so a night is only lost when those have gone too. Such a win has none to spare, and earns one star. Stars go by how many were still inside at the last bite, and the browser keeps your best. P pauses, R restarts, M mutes and ? shows the help. Muting, in any tab, silences everything within a tenth of a second, even the rest of a tune, and unmuting doesn't bring that back.
 
 ## Seasons
 
@@ -88,7 +88,7 @@ These are proved for every input, so long as the code doesn't panic or hang. Dis
 | If the page finds a kept run, it opens on the demonstration of that season and night, with that colony. Otherwise it opens on the first of the seven nights. The rules above on caves, colonies and scores also cover a run that's carried on. | game.stet |
 | Starting a night, restarting, or choosing a night or a season never ends a kept run unless that tab was showing one. The tab then forgets it, but taking the right run out of storage is only tested. | game.stet, keeping.stet |
 | Stars and the best are saved only when the player has just won, never for a demonstration, and only with that win's night and bats to spare. The game saves nothing else but kept runs and the choice to mute. | game.stet, app.stet |
-| No sound starts while the game is muted. | sound.stet, app.stet, package.stet |
+| No new sound is scheduled while the game is muted. Silencing those that already were is only tested. | sound.stet, app.stet, package.stet |
 
 The claims in game.stet, app.stet, keeping.stet and sound.stet also rest on Stet's experimental model of a page.
 

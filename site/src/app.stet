@@ -23,7 +23,7 @@ claim never uses Storage.set except [
 claim never uses keeping.keep except [game.save_run]
 claim never uses shelf.add except [keeping.keep]
 
-// Every tone starts in the one function that heeds that choice.
+// Every tone is scheduled in the one function that heeds that choice.
 claim never uses sound.start except [sound.play]
 
 view Page() {

@@ -8,13 +8,24 @@ const scale = [392.0, 440.0, 523.25, 587.33, 659.25, 783.99]
 
 data Tone { from: F64, to: F64, seconds: F64, delay: F64 = 0.0, volume: F64 = 0.16 }
 
-live muting = storage.slot("muted", false)
+live muting = storage.slot("muted", false, on.outside_change: silence_if_muted())
 pub live is_muted = @muting.value
 
 // A browser allows sound only after a press, so this is made for the first tone.
 var audio: AudioContext? = none
 
-pub fn toggle() { @muting.set(not @is_muted) }
+// Every tone reaches the speakers through this, even one that's still to come.
+var output: GainNode? = none
+
+pub fn toggle() {
+  @muting.set(not @is_muted)
+  silence_if_muted()
+}
+
+// The next tone gets a new output, so unmuting doesn't bring the old ones back.
+fn silence_if_muted() {
+  if @is_muted and @output.take() is some(node) { node.disconnect() }
+}
 
 pub fn play(event: events.Event) {
   claim if old @is_muted { start never called }
@@ -22,7 +33,15 @@ pub fn play(event: events.Event) {
   if @is_muted { return }
   if @audio is none and window.supports("AudioContext") { @audio = AudioContext() }
   context = @audio else return
-  for tone in tones_for(event) { start(context, tone) }
+  node = @output else connected_output(context)
+  @output = node
+  for tone in tones_for(event) { start(context, node, tone) }
+}
+
+fn connected_output(context: AudioContext) -> GainNode {
+  node = GainNode(context)
+  node.connect(context.destination)
+  node
 }
 
 fn tones_for(event: events.Event) -> List<Tone> {
@@ -45,7 +64,7 @@ fn chime(note: Int, delay: F64) -> Tone {
   Tone { from: scale[note], to: scale[note], seconds: 0.9, delay }
 }
 
-fn start(context: AudioContext, tone: Tone) {
+fn start(context: AudioContext, output: GainNode, tone: Tone) {
   begins = context.current_time + tone.delay
   ends = begins + tone.seconds
   wave = OscillatorNode(context, type: :triangle)
@@ -55,7 +74,7 @@ fn start(context: AudioContext, tone: Tone) {
   loudness.gain.set_value_at_time(tone.volume, begins)
   loudness.gain.exponential_ramp_to_value_at_time(0.001, ends)
   wave.connect(loudness)
-  loudness.connect(context.destination)
+  loudness.connect(output)
   wave.start(begins)
   wave.stop(ends)
 }

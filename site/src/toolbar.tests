@@ -165,6 +165,18 @@ test "muting outlasts a reload, and M undoes it" {
   expect tab.is_visible("Mute")
 }
 
+test "a game that's muted while saves are refused stays muted" {
+  tab = open_game()
+  tab.store(:local, "muted", each(none, "false"))
+  tab.set_storage_full(true)
+  tab.press("m")
+  tab.hide()
+  tab.store(:local, "records", `{"best":[[0,777]]}`)
+  tab.show()
+  wait(1s)
+  expect tab.is_visible("Unmute")
+}
+
 test "the fullest night fits a phone, with the button in reach" {
   tab = open_game()
   choose_night(tab, 7)
