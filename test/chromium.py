@@ -160,6 +160,31 @@ class FrameByFrame(InChromium):
     def texts(self, selector):
         return self.tab.run(f"[...document.querySelectorAll({selector!r})].map(it => it.textContent)")
 
+    def lose(self, night=5):
+        self.come_back_to(season=42, night=night, bats=300)
+        self.tab.press(" ")
+        while not self.texts(".banner"):
+            self.wait(10)
+
+    def win_the_feint(self, idle_frames=0):
+        self.come_back()
+        self.tab.press(" ")
+        self.wait(idle_frames)
+        while not self.texts(".banner"):
+            if self.texts("#the-button")[0].startswith(("Feint!", "Now!")):
+                self.tab.press(" ")
+            self.wait(1)
+        self.assertEqual(self.texts(".banner h2"), ["Every snake is fed"])
+
+    def win_a_season(self):
+        self.come_back_to(season=7, night=10, bats=1315)
+        self.tab.press(" ")
+        for frames in (25, 15, 9, 15, 14, 36):
+            self.wait(frames)
+            self.tab.press(" ")
+        self.wait(3)
+        self.assertEqual(self.texts(".banner h2"), ["The season is complete"])
+
 
 def main():
     if CHROMIUM:

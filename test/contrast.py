@@ -17,8 +17,9 @@ INK = """async (png, grounds, marks) => {
       [0.2126, 0.7152, 0.0722].reduce((sum, it, c) => sum + it * linear(data[4 * i + c]), 0.05));
   };
   const words = button => {
+    const text = [...button.childNodes].find(it => it instanceof Text && it.data);
     const range = new Range();
-    range.selectNode([...button.childNodes].find(it => it.nodeType == 3 && it.data) ?? button.firstElementChild);
+    range.selectNode(text ?? button.firstElementChild);
     return range;
   };
   return [...document.querySelectorAll(grounds)].map(ground => {
@@ -68,12 +69,6 @@ class Dark(FrameByFrame):
     def choose_night(self, number):
         self.tab.run(f"document.querySelector('nav button:nth-of-type({number})').click()")
 
-    def lose(self, night):
-        self.come_back_to(season=42, night=night, bats=300)
-        self.tab.press(" ")
-        while not self.texts(".banner"):
-            self.wait(10)
-
     def test_each_night_shows_its_earned_stars_whichever_is_open(self):
         self.come_back(records=RECORDS)
         for night in range(1, 8):
@@ -84,6 +79,42 @@ class Dark(FrameByFrame):
         self.lose(night=4)
         self.assertEqual(self.moons(), ["###......."])
         self.check_words(".draw")
+
+    def test_every_result_shows_what_was_earned(self):
+        for idle_frames, stars in [(0, "###"), (120, "#..")]:
+            self.win_the_feint(idle_frames)
+            self.assertEqual(self.stars(".banner"), [stars])
+        for night in (2, 10):
+            self.lose(night)
+            self.assertEqual(self.moons(), ["#" * (night - 1) + "." * (11 - night)])
+        self.win_a_season()
+        self.assertEqual(self.moons(), ["#" * 10])
+
+    def test_every_button_can_be_read_on_every_screen_even_under_the_pointer(self):
+        def pause():
+            self.come_back_to(season=42, night=2, bats=934)
+            for key in " p":
+                self.tab.press(key)
+
+        def ask_for_help():
+            self.tab.press("?")
+            self.tab.run("document.querySelector('dialog footer button').scrollIntoView()")
+
+        each_kind = ["[aria-pressed=true]", "[aria-pressed=false]", "#the-button"]
+        for screen, buttons, hovered in [
+            (self.come_back, "button:enabled", each_kind),
+            (pause, "button:enabled", each_kind),
+            (self.win_the_feint, "button:enabled", each_kind),
+            (ask_for_help, "dialog footer button", ["dialog footer button"]),
+        ]:
+            with self.subTest(screen=screen.__name__):
+                screen()
+                self.check_words(buttons)
+                for button in hovered:
+                    box = self.tab.box(button)
+                    x, y = box["left"] + 9, box["top"] + 9
+                    self.tab.call("Input.dispatchMouseEvent", type="mouseMoved", x=x, y=y)
+                    self.check_words(f"{button}:hover")
 
 
 class Light(Dark):

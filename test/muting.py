@@ -53,30 +53,6 @@ class Muting(FrameByFrame):
         self.lunge()
         self.wait(3)
 
-    def lose(self):
-        self.come_back_to(season=7, night=5, bats=300)
-        self.tab.press(" ")
-        while not self.texts(".banner"):
-            self.wait(10)
-
-    def win_the_feint(self):
-        self.come_back()
-        self.tab.press(" ")
-        while not self.texts(".banner"):
-            if self.texts("#the-button")[0].startswith(("Feint!", "Now!")):
-                self.tab.press(" ")
-            self.wait(1)
-        self.assertEqual(self.texts(".banner h2"), ["Every snake is fed"])
-
-    def win_a_season(self):
-        self.come_back_to(season=7, night=10, bats=1315)
-        self.tab.press(" ")
-        for frames in (25, 15, 9, 15, 14, 36):
-            self.wait(frames)
-            self.tab.press(" ")
-        self.wait(3)
-        self.assertEqual(self.texts(".banner h2"), ["The season is complete"])
-
     def press_m(self):
         self.tab.press("m")
 
