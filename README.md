@@ -37,6 +37,8 @@ The arrow in the solid ring speaks only for the strike that the button would mak
 
 There are seven nights, all open from the start, and each is the same every time. Each opens with a demonstration, which can't be paused, even by someone who wants less motion. On the first two, a coach says when to strike, and time slows when a strike would catch. Bats that are still in the air can be caught after the last has come out, so a night is only lost when those have gone too. Such a win has none to spare, and earns one star. Stars go by how many were still inside at the last bite, and the browser keeps your best. P pauses, R restarts, M mutes and ? shows the help. Muting, in any tab, silences everything within a tenth of a second, even the rest of a tune, and unmuting doesn't bring that back.
 
+In high contrast (forced colors), a star that isn't earned is a dot, a moon that isn't won is a ring, and the open night's or season's button is highlighted.
+
 ## Seasons
 
 A season is ten new caves, and one colony that has to last through them.

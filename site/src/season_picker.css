@@ -47,3 +47,8 @@ p {
   font-size: 0.8rem;
   pointer-events: none;
 }
+
+/* This matches the open night's button. */
+@media (forced-colors: active) {
+  .draw[aria-pressed="true"] { border-color: Highlight; background: Highlight }
+}

@@ -16,3 +16,9 @@ p:first-of-type { color: #f4eefc }
 }
 
 @keyframes rise { from { opacity: 0; translate: 0 1em } }
+
+/* Forced colors would paint every moon like the banner, so they're rings that fill once won. */
+@media (forced-colors: active) {
+  .moons span { forced-color-adjust: none; border: 1px solid CanvasText; background: none }
+  .moons .full { background: CanvasText; box-shadow: none }
+}

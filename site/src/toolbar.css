@@ -56,3 +56,9 @@ nav small { font-size: 0.65rem }
   h1 { font-size: 1.1rem }
   .tools { margin-left: auto }
 }
+
+/* With forced colors, the look gives an open button's words a color that needs this behind it. */
+@media (forced-colors: active) {
+  nav button[aria-pressed="true"] { border-color: Highlight; background: Highlight }
+  nav small { color: inherit }
+}
