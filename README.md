@@ -2,7 +2,7 @@
 
 A one-button game on a 2D canvas. At dusk, hundreds of bats pour out of a cave under a row of hanging snakes, and you have to feed every snake before the cave empties. Calm bats dodge, so the trick is to miss on purpose, and fold the stream into another snake's reach.
 
-It's written in Stet, whose pages are experimental. It has only been tried in Chromium.
+It's written in Stet, whose pages are experimental. It has only been tried in Chromium, with touch and high contrast emulated.
 
     stet run --watch    # serves it locally, and needs Node 22.15 or later
     stet test           # the page's tests need Chromium, and with --scripts, Python 3
@@ -13,17 +13,13 @@ After any change to the rules or to how caves are made, play every night of ever
 
     stet build slow/every_night.stet -o tmp/every_night && tmp/every_night
 
-## An open question
-
-Should a run outlast a page that's closed in the middle of a hunt, as when a call comes during one? For now it doesn't. Going back to that night's demonstration would let anyone reload their way out of a loss, and no night can be tried twice in one run. Keeping the paused hunt itself would be fair, but hasn't been asked for.
-
 ## How to play
 
 Press Space or Enter, tap the picture, or use the big button. The snake with the solid ring lunges, and bites inside that ring. If it misses it has to climb back, for a second and a half at first, and longer as it tires.
 
 In a running hunt, a finger strikes as it goes down, so two fingers at once are two presses, and spend two snakes' turns. At any other time only a tap is a press, and a swipe or a pinch just scrolls or zooms. The browser decides what's a tap, and allows for a slip of a few pixels. A pen counts as a finger. One touch is at most one press, and a finger that's still down when the button changes its job makes none as it lifts. A tap whose middle is in the picture is the picture's, however near the toolbar it is.
 
-Space strikes with Alt held, but with Shift it only works on the focused big button, as it's let go.
+A double click is two presses, and steady pressing goes on through a result. Space strikes with Alt held, but with Shift it only works on the focused big button, as it's let go.
 
 - **Dark bats** swerve from a lunge that they see: up if they're above the ring, and down if they're below it.
 - **Gold bats** are in the middle of a swerve, and can't dodge again.
@@ -47,16 +43,21 @@ A season is ten new caves, and one colony that has to last through them.
 - **Its caves** have 2, 2, 3, 3, 3, 4, 4, 4, 5 and 5 snakes. The season's number and the night's alone decide where they hang, the stream and the weather. Every season has a clear night, a mist, a gale and a waterfall, and never the same weather two nights running. No two rings overlap.
 - **Its colony** is 900 bats on the first night, and then the bats that were to spare the night before and 300 newcomers. A night is played by the rules above, starts with 30 bats out, and has no coach or stars.
 - **Every night can be won,** with any colony that can be brought to it. It opens within half a second, on a demonstration that costs no bats, wins, and has a gold bat among its meals. Each cave is built around those strikes, which win before the 300th bat is out, so a larger colony makes no difference to them. A snake that's left until last may not get a pup from a small colony.
-- **Its end.** One lost night ends it, and winning the tenth completes it. The big button then starts the same season's first night at once, and Restart does that at any time, so no night can be tried twice in one run. Choosing a night or a season abandons the run, and so does reloading or closing the page in the middle of a hunt.
-- **Carrying it on.** The browser keeps a run from the moment that one of its first nine nights is won until the next is started, however long that takes. Meanwhile the page opens on that next night's demonstration, with the same caves, colony and score as if it had stayed open, and a line says so until the night is started. Coming back never changes the stars or the best. With no run kept, or a damaged one, the page opens on the first of the seven nights. If the browser refuses to keep anything, a season can still be played. A browser that's killed outright may lose its last minute of saves.
+- **Its end.** One lost night ends it, and winning the tenth completes it. The big button then starts the same season's first night at once, and Restart does that at any time, so no night can be tried twice in one run. Choosing a night or a season abandons the run without asking, and so does reloading or closing the page in the middle of a hunt.
+- **Carrying it on.** The browser keeps a run from the moment that one of its first nine nights is won, however long it waits. It ends only when its next night is started or it's abandoned, in a tab that shows it. Meanwhile the page opens on that next night's demonstration, with the same caves, colony and score as if it had stayed open, and a line says so until the night is started. Coming back never changes the stars or the best. With no run kept, or a damaged one, the page opens on the first of the seven nights. If the browser refuses to keep anything, a season can still be played. A browser that's killed outright may lose its last minute of saves.
 - **In several tabs,** each run is kept, and the page opens on the one that was won last. A tab only ends the run that it's showing. If two show the same run, the first to start or abandon it decides. When the other tries to start that night, it says that the run has moved on, and shows what a reload would. All of that holds while the browser refuses saves too, apart from the limits below.
 - **Its score** is the nights won, and then the bats to spare on the last of them. The browser keeps the best, with its season's number, as soon as each night is won. A tie keeps the earlier one. Seasons and the seven nights never change each other's records.
 
 ## Limits
 
+- A run that the browser won't keep may get no notice.
+- With two equal runs kept, the page may open on the older, in place of one that was won in between.
 - If the browser refuses to remove a run as well as to save, its night can still be played, but the run stays. A reload or another tab then gives a second try.
 - Earlier versions kept all the runs in one list. The page parts them when it opens, which takes a few saves, and so does a new win. If the browser refuses those, the runs still open, and none is lost. But for as long as it refuses, one that shares the list with another can't be removed, and so can be tried again. And if the site's data is erased under a tab that shows a run from that list, the tab says that it has moved on.
 - Two tabs that start one night at almost the same instant can both get a try. Of two that win at almost the same instant, only one may be kept.
+- A large font can crowd a phone's toolbar.
+- P, R and M need a Latin keyboard. Their buttons work with any.
+- A demonstration's timing may be too fine to copy.
 
 ## The rules that it keeps
 
@@ -86,13 +87,14 @@ These are proved for every input, so long as the code doesn't panic or hang. Dis
 | After a lost night or a tenth win, the button starts the same season's first night, with 900 bats, and so does a restart at any time. | venue.stet, session.stet, game.stet |
 | A season's cave depends only on the season's number and the night's, apart from its colony's size. It has that night's number of snakes, no two of its rings overlap, and it has no coach. The snakes and rings are checked each time that a cave is made, and one that fails is drawn again. | caves.stet, plan.stet, venue.stet, session.stet |
 | A win scores its night and its bats to spare, and a loss keeps the score of the night before. A score replaces the best exactly when it has more nights, or as many with more to spare. | score.stet |
-| The page only tries to keep a new run when the player has just won a season's night. What it writes can be read back unchanged, and can't overwrite the stars or the best. | game.stet, app.stet, keeping.stet, kept.stet |
+| The page only tries to keep a new run when the player has just won a season's night. What it writes can be read back unchanged, and can't overwrite the stars or the best. | game.stet, app.stet, shelf.stet, kept.stet |
 | If the page finds a kept run, it opens on the demonstration of that season and night, with that colony. Otherwise it opens on the first of the seven nights. The rules above on caves, colonies and scores also cover a run that's carried on. | game.stet |
-| Starting a night, restarting, or choosing a night or a season never ends a kept run unless that tab was showing one. The tab then forgets it, but taking the right run out of storage is only tested. | game.stet, keeping.stet |
+| Starting a night, restarting, or choosing a night or a season never ends a kept run unless that tab was showing one. The tab then forgets it. Taking a run out of storage drops no different run that was read from there, whatever the browser refuses. That the run itself goes is only tested, and so is moving runs to their own keys. | game.stet, keeping.stet, shelf.stet |
+| Unless a hunt is running, a finger or a pen going down is no press. One that has pressed as it went down makes no press with the click that follows, and a click makes at most one. That the picture and the big button go by these rules is only tested. | pressing.stet |
 | Stars and the best are saved only when the player has just won, never for a demonstration, and only with that win's night and bats to spare. The game saves nothing else but kept runs and the choice to mute. | game.stet, app.stet |
 | No new sound is scheduled while the game is muted. Silencing those that already were is only tested. | sound.stet, app.stet, package.stet |
 
-The claims in game.stet, app.stet, keeping.stet and sound.stet also rest on Stet's experimental model of a page.
+The claims in game.stet, app.stet, keeping.stet, pressing.stet and sound.stet also rest on Stet's experimental model of a page.
 
 The proofs stop short of these, which are only tested.
 
@@ -106,9 +108,9 @@ The proofs stop short of these, which are only tested.
 - That every night of every season can be won. Each time that a cave is made, its demonstration is played with 300 bats, and the cave is drawn again unless that wins on a gold bat with bats to spare. slow/every_night.stet makes all 99,990. It finds that no two are alike, that none takes more than five attempts, and that each demonstration also wins on a gold bat with the largest colony. Colonies between those two are only sampled.
 - That every season has each kind of weather, which is tried for all 9,999, and that a cave has its night's weather.
 - That a win does reach the browser's storage, that saving it does nothing else to the records there, and that seasons and the seven nights keep to their own.
-- Which runs are in the browser's storage: that a win puts the right one there, that it's found again unless it's damaged, that it goes once it's started or abandoned, and that other tabs' runs stay. So it's only tested that neither a reload nor a second tab gives a second try at a night. Two tabs that start it at almost the same instant can both get one, and so can a browser that's killed outright. REVIEWS.md has two known bugs with several tabs, one of which loses runs.
-- The page: that one key, click or tap is one press, that typing pauses a hunt and reaches nothing else, and its other controls, pausing when the tab is hidden, counts, result, stars, the line about a run that's carried on, and fit on a phone or in a small window, and pixels of the bats, snakes, rings, arrow and waterfall. Calm bats have a contrast of at least 3.5 to 1 with the wall, once they're out of the throat's shadow.
-- In test/browser.py, since a page test can't do them: that the hunt pauses when its window loses the focus, that a strike is heard, that the picture comes back after the browser wipes a canvas, and that a season opens within half a second. The two nights that take five attempts were timed by hand: at most 0.13 seconds, or 0.47 with the processor slowed four times.
+- Which runs are in the browser's storage: that a win puts the right one there, that it's found again unless it's damaged, that it goes once it's started or abandoned, and that other tabs' runs stay. So it's only tested that neither a reload nor a second tab gives a second try at a night, which the limits above and a killed browser can still do. Three tabs are compared with a plain list, in random turns with saves allowed or refused.
+- The page: that one key, click or tap is one press, that a swipe or a pinch is none outside a hunt, that typing pauses a hunt and reaches nothing else, and its other controls, pausing when the tab is hidden, counts, result, stars, the line about a run that's carried on, and fit on a phone or in a small window, and pixels of the bats, snakes, rings, arrow and waterfall. Calm bats have a contrast of at least 3.5 to 1 with the wall, once they're out of the throat's shadow.
+- In the scripts in test/, since a page test can't do them: that a tap as wide as a finger goes to whatever its middle is in, at seven window sizes, that muting cuts off every sound, that stars, moons and buttons can be made out in both themes of high contrast, that the hunt pauses when its window loses the focus, that a strike is heard, that the picture comes back after the browser wipes a canvas, and that a season opens within half a second. The two nights that take five attempts were timed by hand: at most 0.13 seconds, or 0.47 with the processor slowed four times.
 
 The rest of the picture has only been looked at. Tests cover which events call for a sound, apart from the tune that completes a season, but not how any of them sounds.
 
