@@ -34,37 +34,40 @@ INK = """async (png, grounds, marks) => {
 RECORDS = {"best": [[1, 700], [3, 10]]}
 
 
-class Dark(FrameByFrame):
-    theme = "dark"
-
+class InHighContrast(FrameByFrame):
     def setUp(self):
         super().setUp()
         self.tab.resize(390, 760, 2)
-        media = {"forced-colors": "active", "prefers-color-scheme": self.theme}
-        features = [{"name": name, "value": value} for name, value in media.items()]
-        self.tab.call("Emulation.setEmulatedMedia", features=features)
 
     def ink(self, grounds, marks=""):
-        self.tab.run("document.getAnimations().forEach(it => it.finish())")
-        png = self.tab.call("Page.captureScreenshot")["data"]
-        return self.tab.run(f"({INK})({png!r}, {grounds!r}, {marks!r})")
+        """Measures the screen as it is, in the dark theme and then in the light."""
+        for theme in ("dark", "light"):
+            media = {"forced-colors": "active", "prefers-color-scheme": theme}
+            features = [{"name": name, "value": value} for name, value in media.items()]
+            self.tab.call("Emulation.setEmulatedMedia", features=features)
+            self.tab.run("painted()")
+            self.tab.run("document.getAnimations().forEach(it => it.finish())")
+            png = self.tab.call("Page.captureScreenshot")["data"]
+            yield theme, self.tab.run(f"({INK})({png!r}, {grounds!r}, {marks!r})")
 
-    def looks(self, grounds, marks, solid):
+    def check_marks(self, grounds, marks, solid, expected):
         """Draws each mark as # if it's solid, as . if it's seen but slight, and otherwise as ?."""
-        return [
-            "".join("#" if it >= solid else "." if 0 < it <= 0.6 * solid else "?" for it in row)
-            for row in self.ink(grounds, marks)
-        ]
+        for theme, rows in self.ink(grounds, marks):
+            drawn = [
+                "".join("#" if it >= solid else "." if 0 < it <= 0.6 * solid else "?" for it in row)
+                for row in rows
+            ]
+            self.assertEqual(drawn, expected, theme)
 
-    def stars(self, grounds):
-        return self.looks(grounds, ".stars span", solid=0.15)
+    def check_stars(self, grounds, expected):
+        self.check_marks(grounds, ".stars span", 0.15, expected)
 
-    def moons(self):
-        return self.looks(".banner", ".moons span", solid=0.65)
+    def check_moons(self, expected):
+        self.check_marks(".banner", ".moons span", 0.65, [expected])
 
     def check_words(self, buttons):
-        inks = self.ink(buttons)
-        self.assertTrue(inks and all(ink > 0.04 for [ink] in inks), inks)
+        for theme, inks in self.ink(buttons):
+            self.assertTrue(inks and all(ink > 0.04 for [ink] in inks), (theme, inks))
 
     def choose_night(self, number):
         self.tab.run(f"document.querySelector('nav button:nth-of-type({number})').click()")
@@ -73,22 +76,22 @@ class Dark(FrameByFrame):
         self.come_back(records=RECORDS)
         for night in range(1, 8):
             self.choose_night(night)
-            self.assertEqual(self.stars("nav button"), ["...", "###", "...", "#..", *["..."] * 3])
+            self.check_stars("nav button", ["...", "###", "...", "#..", *["..."] * 3])
 
     def test_a_lost_fourth_night_shows_three_won_moons_and_the_word_season(self):
         self.lose(night=4)
-        self.assertEqual(self.moons(), ["###......."])
+        self.check_moons("###.......")
         self.check_words(".draw")
 
     def test_every_result_shows_what_was_earned(self):
         for idle_frames, stars in [(0, "###"), (120, "#..")]:
             self.win_the_feint(idle_frames)
-            self.assertEqual(self.stars(".banner"), [stars])
+            self.check_stars(".banner", [stars])
         for night in (2, 10):
             self.lose(night)
-            self.assertEqual(self.moons(), ["#" * (night - 1) + "." * (11 - night)])
+            self.check_moons("#" * (night - 1) + "." * (11 - night))
         self.win_a_season()
-        self.assertEqual(self.moons(), ["#" * 10])
+        self.check_moons("#" * 10)
 
     def test_every_button_can_be_read_on_every_screen_even_under_the_pointer(self):
         def pause():
@@ -115,10 +118,6 @@ class Dark(FrameByFrame):
                     x, y = box["left"] + 9, box["top"] + 9
                     self.tab.call("Input.dispatchMouseEvent", type="mouseMoved", x=x, y=y)
                     self.check_words(f"{button}:hover")
-
-
-class Light(Dark):
-    theme = "light"
 
 
 main()
