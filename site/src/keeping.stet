@@ -13,7 +13,12 @@ pub table News | line: Str {
 // Why the page is showing a night that the player didn't choose.
 pub var news: News? = if @held is none { none } else { :carried_on }
 
-pub fn keep(run: KeptRun) { @held = shelf.add(run) }
+pub fn keep(run: KeptRun) {
+  claim shelf.add.calls.size == 1
+  claim before shelf.add(added) { added == run }
+
+  @held = shelf.add(run)
+}
 
 // From now on, a reload won't bring this tab's run back. Returns false if another tab has already
 // started its night, or abandoned it.
