@@ -53,7 +53,7 @@ A season is ten new caves, and one colony that has to last through them.
 - A run that the browser won't keep may get no notice.
 - With two equal runs kept, the page may open on the older, in place of one that was won in between.
 - If the browser refuses to remove a run as well as to save, its night can still be played, but the run stays. A reload or another tab then gives a second try.
-- Earlier versions kept all the runs in one list. The page parts them when it opens, which takes a few saves, and so does a new win. If the browser refuses those, the runs still open, and none is lost. But for as long as it refuses, one that shares the list with another can't be removed, and so can be tried again. And if the site's data is erased under a tab that shows a run from that list, the tab says that it has moved on.
+- Earlier versions kept all the runs in one list. Giving each a place of its own takes a few saves, which the page tries whenever it opens or keeps a run. Until the browser allows those, the runs still open, and none is lost. But one that's started or abandoned while saves are refused stays if it shares the list with another, and so can be tried again. And if the site's data is erased under a tab that shows a run from that list, the tab says that it has moved on.
 - Two tabs that start one night at almost the same instant can both get a try. Of two that win at almost the same instant, only one may be kept.
 - A large font can crowd a phone's toolbar.
 - P, R and M need a Latin keyboard. Their buttons work with any.
@@ -87,7 +87,7 @@ These are proved for every input, so long as the code doesn't panic or hang. Dis
 | After a lost night or a tenth win, the button starts the same season's first night, with 900 bats, and so does a restart at any time. | venue.stet, session.stet, game.stet |
 | A season's cave depends only on the season's number and the night's, apart from its colony's size. It has that night's number of snakes, no two of its rings overlap, and it has no coach. The snakes and rings are checked each time that a cave is made, and one that fails is drawn again. | caves.stet, plan.stet, venue.stet, session.stet |
 | A win scores its night and its bats to spare, and a loss keeps the score of the night before. A score replaces the best exactly when it has more nights, or as many with more to spare. | score.stet |
-| The page only tries to keep a new run when the player has just won a season's night. What it writes can be read back unchanged, and can't overwrite the stars or the best. | game.stet, app.stet, shelf.stet, kept.stet |
+| The page only tries to keep a new run when the player has just won a season's night. What it writes can be read back unchanged, and can't overwrite the stars or the best. | game.stet, app.stet, keeping.stet, shelf.stet, kept.stet |
 | If the page finds a kept run, it opens on the demonstration of that season and night, with that colony. Otherwise it opens on the first of the seven nights. The rules above on caves, colonies and scores also cover a run that's carried on. | game.stet |
 | Starting a night, restarting, or choosing a night or a season never ends a kept run unless that tab was showing one. The tab then forgets it. Taking a run out of storage drops no different run that was read from there, whatever the browser refuses. That the run itself goes is only tested, and so is moving runs to their own keys. | game.stet, keeping.stet, shelf.stet |
 | Unless a hunt is running, a finger or a pen going down is no press. One that has pressed as it went down makes no press with the click that follows, and a click makes at most one. That the picture and the big button go by these rules is only tested. | pressing.stet |
