@@ -55,6 +55,8 @@ A season is ten new caves, and one colony that has to last through them.
 - If the browser refuses to remove a run as well as to save, its night can still be played, but the run stays. A reload or another tab then gives a second try.
 - Earlier versions kept all the runs in one list. Giving each a place of its own takes a few saves, which the page tries whenever it opens or keeps a run. Until the browser allows those, the runs still open, and none is lost. But one that's started or abandoned while saves are refused stays if it shares the list with another, and so can be tried again. And if the site's data is erased under a tab that shows a run from that list, the tab says that it has moved on.
 - Two tabs that start one night at almost the same instant can both get a try. Of two that win at almost the same instant, only one may be kept.
+- In high contrast, the colony's bar and its dots don't show, though its numbers do.
+- After a swipe from the picture, a finger's tap just outside it can count as a press.
 - A large font can crowd a phone's toolbar.
 - P, R and M need a Latin keyboard. Their buttons work with any.
 - A demonstration's timing may be too fine to copy.
