@@ -1,15 +1,16 @@
-import test_tabs { BrowserTab, css, open_blank_tab, open_tab, wait }
+import test_tabs { BrowserTab, css, open_blank_tab, wait }
 import ./helpers {
-  follow_the_coach, open_game, phone_with_waiting_run, roster, start_hunt, tally, win_night,
+  follow_the_coach, heading, open_game, phone_with_waiting_run, roster, start_hunt,
+  start_small_hunt, tally, win_night,
 }
-import ./season { Run }
+import ./rule_helpers { run_at }
 
 with test_tabs
 
 test "the page opens on a demonstration, which gives way to the hunt" {
   tab = open_game()
   expect tab.is_visible("Demonstration")
-  expect tab.texts(css(".lesson h2")) == ["Night 1 The Feint"]
+  expect heading(tab) == "Night 1 The Feint"
   tab.click("Start the hunt")
   expect not tab.is_visible("Demonstration")
   expect roster(tab) == ["Jade next", "Coral hungry"]
@@ -63,7 +64,7 @@ test "swipes and a pinch leave a waiting run alone, and a tap that slips starts 
   slide(tab, big_button, 100.0)
   pinch(tab, picture)
   tab.reload()
-  expect tab.texts(css(".lesson h2")) == ["Season 42 Night 2 of 10"]
+  expect heading(tab) == "Season 42 Night 2 of 10"
   expect tab.is_visible("Demonstration") and tab.is_visible("934 in all")
   slide(tab, picture, 3.0)
   expect tab.is_visible("904 inside") and roster(tab) == ["Coral next", "Jade hungry"]
@@ -84,9 +85,7 @@ test "a finger strikes as it goes down, and only a tap resumes a paused hunt" {
   expect not tab.is_visible("Paused") and roster(tab) == ["Coral lunging", "Jade next"]
 }
 
-fn win_waiting_night(tab: BrowserTab) {
-  _ = win_night(tab, Run(42).after_win(634) else panic("the season is over"))
-}
+fn win_waiting_night(tab: BrowserTab) { _ = win_night(tab, run_at(42, 2, 634)) }
 
 fn offer(tab: BrowserTab) -> Text { tab.texts(big_button).join("") }
 
@@ -187,8 +186,7 @@ test "hiding the tab pauses the hunt until it's resumed" {
 
 test "a hunt with no strikes ends with every bat gone, and can be tried again" {
   set_time_limit(2m)
-  tab = start_hunt()
-  tab.resize(400, 800)  // A small picture is quicker to draw.
+  tab = start_small_hunt()
   wait(48s)
   expect tab.texts(css(".banner > *")) == ["The cave is empty", "2 snakes go hungry tonight."]
   expect tally(tab) == ["0 inside", "0 flying", "0 caught", "900 escaped", "900 in all"]
@@ -198,8 +196,7 @@ test "a hunt with no strikes ends with every bat gone, and can be tried again" {
 
 test "a lost night counts only the snakes that went hungry, and earns nothing" {
   set_time_limit(2m)
-  tab = start_hunt()
-  tab.resize(400, 800)
+  tab = start_small_hunt()
   while not tab.is_visible("Feint!") { wait(100ms) }
   tab.press("space")
   while not tab.is_visible("Now!") { wait(100ms) }
@@ -224,5 +221,5 @@ test "following the coach feeds both snakes, and leads to the next night" {
   expect tab.is_visible("Every snake is fed")
   wait(1500ms)
   tab.click("On to night 2")
-  expect tab.texts(css(".lesson h2")) == ["Night 2 The Relay"] and tab.is_visible("Demonstration")
+  expect heading(tab) == "Night 2 The Relay" and tab.is_visible("Demonstration")
 }

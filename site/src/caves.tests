@@ -1,7 +1,5 @@
-import ./forecast
 import ./hunt { Hunt }
-import ./snake { Perch }
-import ./world { Point }
+import ./rule_helpers { fair_chances }
 
 test "a season's nights have 2, 2, 3, 3, 3, 4, 4, 4, 5 and 5 snakes, no two of them alike" {
   number = each(1, 42, 9999)
@@ -62,25 +60,10 @@ test "no two of ten seasons' caves have the same stream, or their snakes in the 
   expect heights.count(y => y.abs() <= 55.0) >= 100
 }
 
-// Whether a snake that's alone in a cave can eat a pup, even if the press is two ticks out.
-fn can_feed_alone(cave: Cave, perch: Perch) -> Bool {
-  var hunt = Hunt(Cave { ..cave, perches: [perch] }), sure_for = 0
-  while hunt.outcome is none and sure_for < 5 {
-    is_pup_near = hunt.colony.flying.any(bat => {
-      bat.is_pup and bat.position().distance_to(perch.target - Point { x: 40.0, y: 0.0 }) < 50.0
-    })
-
-    sure_for = if is_pup_near and forecast.of(hunt).catches { sure_for + 1 } else { 0 }
-    hunt.advance()
-  }
-
-  sure_for == 5
-}
-
 test "with 900 bats, pups pass through every ring, as the help promises" {
   set_time_limit(2m)
   cave = Cave { ..of(each(1, 42, 9999), each(1..=10)).cave, bats: 900 }
-  expect cave.perches.all(perch => can_feed_alone(cave, perch))
+  expect cave.perches.all(perch => fair_chances(cave, perch, 2, enough: 1).size == 1)
 }
 
 fn described(number: SeasonNumber, night: NightNumber) -> Text {

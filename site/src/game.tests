@@ -1,5 +1,5 @@
 import test_tabs { BrowserTab, css, wait }
-import ./helpers { follow_the_coach, open_season, small_game, tally, win_nights }
+import ./helpers { follow_the_coach, heading, open_season, small_game, tally, win_nights }
 
 with test_tabs
 
@@ -48,7 +48,7 @@ test "R on a later night starts the season's first hunt, and the best keeps the 
   tab.press("space")
   wait(2s)
   tab.press("r")
-  expect tab.texts(css(".lesson h2")) == ["Season 42 Night 1 of 10"] and tab.is_visible("Strike")
+  expect heading(tab) == "Season 42 Night 1 of 10" and tab.is_visible("Strike")
   expect tally(tab) == ["870 inside", "30 flying", "0 caught", "0 escaped", "900 in all"]
   expect best_shown(tab) == "Your best is 3 nights with {spared[2]} to spare, in season 42."
 }

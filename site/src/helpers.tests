@@ -1,4 +1,6 @@
+// The steps and readings that the page's tests share.
 import test_tabs { BrowserTab, css, open_blank_tab, open_tab, wait }
+import ./rule_helpers { next_night }
 import ./season { Run, SeasonNumber }
 import ./session
 import ./venue { Venue }
@@ -32,6 +34,12 @@ pub fn phone_with_waiting_run() -> BrowserTab {
 
 pub fn start_hunt() -> BrowserTab {
   tab = open_game()
+  tab.click("Start the hunt")
+  tab
+}
+
+pub fn start_small_hunt() -> BrowserTab {
+  tab = small_game()
   tab.click("Start the hunt")
   tab
 }
@@ -93,7 +101,7 @@ pub fn win_nights(tab: BrowserTab, number: SeasonNumber, nights: Int) -> List<In
   var run = Run(number), spared = List<Int>()
   for _ in 0..nights {
     if spared.last() is some(to_spare) {
-      run = run.after_win(to_spare) else panic("the season is over")
+      run = next_night(run, to_spare)
       wait(1500ms)
       tab.click("On to night {run.night}")
       expect tab.is_visible("{to_spare + 300} in all")
@@ -103,6 +111,15 @@ pub fn win_nights(tab: BrowserTab, number: SeasonNumber, nights: Int) -> List<In
   }
 
   spared
+}
+
+pub fn heading(tab: BrowserTab) -> Text { tab.texts(css(".lesson h2")).join("") }
+
+pub fn result(tab: BrowserTab) -> List<Text> { tab.texts(css(".banner :is(h2, p)")) }
+
+// How many stars each of the seven nights has in the toolbar.
+pub fn stars_shown(tab: BrowserTab) -> List<Int> {
+  List.filled_by(7, i => tab.count(css("nav button:nth-of-type({i + 1}) .earned")))
 }
 
 pub fn tally(tab: BrowserTab) -> List<Text> { tab.texts(css(".tally li")) }

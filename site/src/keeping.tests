@@ -1,9 +1,11 @@
 import json
-import test_tabs { BrowserTab, becomes_true, css, open_tab, wait }
+import test_tabs { BrowserTab, becomes_true, css, wait }
 import ./helpers {
-  choose_night, open_season, play_night, roster, small_game, tally, win_night, win_nights,
+  choose_night, heading, open_season, play_night, result, roster, small_game, stars_shown, tally,
+  win_night, win_nights,
 }
 import ./kept { Kept }
+import ./rule_helpers { next_night, stored_text }
 import ./season { Run }
 
 with test_tabs
@@ -14,8 +16,6 @@ const carried_on = "Your run has been carried on."
 const old_records = `{"best":[[0,720]]}`
 const old_best = `{"score":{"season":7,"nights":3,"to_spare":410}}`
 
-fn heading(tab: BrowserTab) -> Text { tab.texts(css(".lesson h2")).join("") }
-
 // The night whose demonstration is showing, with its snakes and its colony.
 fn shown(tab: BrowserTab) -> Text {
   expect tab.is_visible("Demonstration")
@@ -24,15 +24,9 @@ fn shown(tab: BrowserTab) -> Text {
 
 const the_feint = "Night 1 The Feint, 2 snakes, 900 in all"
 
-fn result(tab: BrowserTab) -> List<Text> { tab.texts(css(".banner :is(h2, p)")) }
-
-fn text_of(number: Int, night: Int, bats: Int) -> Text {
-  json.fill(`{"runs":[{"season":?,"night":?,"bats":?}]}`, number, night, bats)
-}
-
 // Reloads as someone who has got this far on an earlier visit.
 fn come_back_to(tab: BrowserTab, number: Int, night: Int, bats: Int) -> Run {
-  text = text_of(number, night, bats)
+  text = stored_text(number, night, bats)
   tab.store(:local, storage_key, text)
   tab.reload()
   wait(200ms)
@@ -105,7 +99,7 @@ test "a ninth win is carried on, and a tenth isn't" {
   tab.reload()
   wait(200ms)
   expect shown(tab) == "Season 7 Night 10 of 10, 5 snakes, 1315 in all"
-  _ = win_night(tab, ninth.after_win(1015) else panic("the season is over"))
+  _ = win_night(tab, next_night(ninth, 1015))
   expect result(tab)[..2] == ["The season is complete", "Season 7: 10 nights with 1019 to spare."]
   tab.reload()
   expect shown(tab) == the_feint
@@ -186,10 +180,15 @@ test "a damaged run isn't carried on, and the stars and the best still count" {
   tab.store(:local, "records", old_records)
   tab.store(:local, "best_season", old_best)
   cut_short: Text = `{"runs":[{"season":42,"night":3,"bats":102`
-  for text in [cut_short, text_of(10000, 3, 1026), text_of(42, 11, 1026), text_of(42, 3, 299)] {
+  for text in [
+    cut_short,
+    stored_text(10000, 3, 1026),
+    stored_text(42, 11, 1026),
+    stored_text(42, 3, 299),
+  ] {
     tab.store(:local, storage_key, text)
     tab.reload()
-    expect shown(tab) == the_feint and tab.count(css("nav button:first-of-type .earned")) == 3
+    expect shown(tab) == the_feint and stars_shown(tab)[0] == 3
     open_season(tab, "42")
     expect tab.is_visible("Your best is 3 nights with 410 to spare, in season 7.")
   }
@@ -254,7 +253,7 @@ test "a tab that has slept through later wins catches up with them, and can't un
   set_time_limit(2m)
   tab = small_game()
   _ = come_back_to(tab, 42, 3, 1026)
-  tab.store(:local, "runs/1", text_of(42, 5, 1179), is_heard: false)
+  tab.store(:local, "runs/1", stored_text(42, 5, 1179), is_heard: false)
   if each(true, false) {
     tab.press("space")
     expect tab.is_visible(overtaken)
@@ -303,7 +302,7 @@ test "a run that the browser refused plays on, whatever another tab has kept sin
   open_season(tab, "42")
   _ = win_nights(tab, 42, 1)
   tab.set_storage_full(false)
-  tab.store(:local, storage_key, text_of(7, 5, 300))
+  tab.store(:local, storage_key, stored_text(7, 5, 300))
   wait(1500ms)
   for _ in 0..2 { tab.press("space") }
   expect tab.is_visible("904 inside") and tab.is_visible("Strike")

@@ -1,6 +1,7 @@
 import ./forecast
 import ./hunt { Hunt }
 import ./instinct
+import ./rule_helpers { fair_chances }
 
 test "every night can be won at its par" {
   night = all[each(0..all.size)]
@@ -98,26 +99,9 @@ test "on the third night, Indigo can still be fed when she's left until last" {
   expect hunt.outcome is some(:won(_))
 }
 
-// The ticks at which a snake that's alone could eat by striking at a pup, even if the press came
-// four ticks early or late.
-fn fair_chances(night: Night, perch: Perch) -> List<Int> {
-  var hunt = Hunt(Cave { ..night.cave, perches: [perch] }), chances = List<Int>(), sure_for = 0
-  while hunt.outcome is none {
-    is_pup_near = hunt.colony.flying.any(bat => {
-      bat.is_pup and bat.position().distance_to(perch.target - Point { x: 40.0, y: 0.0 }) < 50.0
-    })
-
-    sure_for = if is_pup_near and forecast.of(hunt).catches { sure_for + 1 } else { 0 }
-    if sure_for == 9 { chances.push(hunt.ticks - 4) }
-    hunt.advance()
-  }
-
-  chances
-}
-
 test "any snake that's left until last gets two fair chances at a pup, one after 25 seconds" {
   set_time_limit(2m)
   night = all[each(0..all.size)]
-  chances = fair_chances(night, night.cave.perches[each(0..night.cave.perches.size)])
+  chances = fair_chances(night.cave, night.cave.perches[each(0..night.cave.perches.size)], 4)
   expect chances.size >= 2 and chances.any(tick => tick > 25 * 60)
 }

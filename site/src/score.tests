@@ -1,3 +1,5 @@
+import ./rule_helpers { next_night, run_at }
+
 const seventh = Score { season: 7, nights: 3, to_spare: 410 }
 
 // The best after a run of season 8, whose nights are won with so many to spare.
@@ -5,7 +7,7 @@ fn best_after(wins: [Int]) -> Score? {
   var best = Best { score: seventh }, run = Run(8)
   for to_spare in wins {
     best.add(of(run, :won(to_spare)) else panic("a win has a score"))
-    run = run.after_win(to_spare) else panic("the season is over")
+    run = next_night(run, to_spare)
   }
 
   best.score
@@ -23,14 +25,11 @@ test "one more bat replaces the best, and so does one more night" {
 
 test "a loss scores the night before, if there was one" {
   expect of(Run(8), :lost) is none
-  second = Run(8).after_win(612) else panic("the season is over")
-  expect of(second, :lost) == Score { season: 8, nights: 1, to_spare: 612 }
+  expect of(run_at(8, 2, 612), :lost) == Score { season: 8, nights: 1, to_spare: 612 }
 }
 
 test "ten wins score ten nights, with the last one's bats to spare" {
-  var run = Run(8)
-  for _ in 1..10 { run = run.after_win(200) else panic("the season is over") }
-  expect of(run, :won(55))?.text() == "10 nights with 55 to spare"
+  expect of(run_at(8, 10, 200), :won(55))?.text() == "10 nights with 55 to spare"
 }
 
 test "the first score is the best, even with no bats to spare" {

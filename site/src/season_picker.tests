@@ -1,11 +1,9 @@
 import test_tabs { BrowserTab, css, open_blank_tab, wait }
-import ./helpers { choose_night, open_game, open_season, roster, start_hunt, tally }
+import ./helpers { choose_night, heading, open_game, open_season, roster, start_hunt, tally }
 
 with test_tabs
 
 const refusal = "A season is a whole number from 1 to 9999."
-
-fn heading(tab: BrowserTab) -> Text { tab.texts(css(".lesson h2")).join("") }
 
 fn start_season_hunt() -> BrowserTab {
   tab = open_game()

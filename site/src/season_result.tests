@@ -1,9 +1,7 @@
 import test_tabs { BrowserTab, css, wait }
-import ./helpers { open_season, small_game, tally, win_nights }
+import ./helpers { heading, open_season, result, small_game, stars_shown, tally, win_nights }
 
 with test_tabs
-
-fn result(tab: BrowserTab) -> List<Text> { tab.texts(css(".banner :is(h2, p)")) }
 
 fn season_42() -> BrowserTab {
   tab = small_game()
@@ -21,8 +19,7 @@ test "a win shows how the next colony adds up, however long it's left on the scr
     == ["Every snake is fed", "634 to spare + 300 newcomers = 934 bats for night 2"]
   expect tab.count(css(".banner .full")) == 1 and tab.count(css(".banner .stars")) == 0
   tab.click("On to night 2")
-  expect tab.texts(css(".lesson h2")) == ["Season 42 Night 2 of 10"]
-    and tab.is_visible("Demonstration")
+  expect heading(tab) == "Season 42 Night 2 of 10" and tab.is_visible("Demonstration")
   wait(30s)
   tab.press("space")
   expect tally(tab) == ["904 inside", "30 flying", "0 caught", "0 escaped", "934 in all"]
@@ -55,7 +52,7 @@ test "a later loss shows the last win's score beside the best, and leads to the 
     "Your best is 3 nights with 410 to spare, in season 7.",
   ]
   tab.click("Replay the season")
-  expect tab.texts(css(".lesson h2")) == ["Season 42 Night 1 of 10"] and tab.is_visible("Strike")
+  expect heading(tab) == "Season 42 Night 1 of 10" and tab.is_visible("Strike")
   expect tally(tab) == ["870 inside", "30 flying", "0 caught", "0 escaped", "900 in all"]
 }
 
@@ -82,6 +79,5 @@ test "ten wins complete the season, whose score outlasts a reload beside the old
   tab.reload()
   open_season(tab, "8")
   expect tab.is_visible(best) and tab.stored(:local, "records") == old_records
-  stars = List.filled_by(7, i => tab.count(css("nav button:nth-of-type({i + 1}) .earned")))
-  expect stars == [3, 2, 0, 0, 0, 0, 0]
+  expect stars_shown(tab) == [3, 2, 0, 0, 0, 0, 0]
 }

@@ -1,5 +1,6 @@
 import random
 import ./hunt { Cave }
+import ./rule_helpers { run_at }
 
 // The season that a press would open.
 const drawn = 77
@@ -238,16 +239,6 @@ fn Session.win(edit self) {
   }
 
   @run_for(2, frames_per_second: 10)
-}
-
-// A run that has reached `night`, with `to_spare` bats from each night before.
-fn run_at(number: SeasonNumber, night: Int, to_spare: Int) -> Run {
-  var run = Run(number)
-  for _ in 1..night {
-    run = run.after_win(to_spare) else panic("the season is over")
-  }
-
-  run
 }
 
 fn Session.counts(self) -> (Int, Int, Int) {

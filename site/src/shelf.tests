@@ -1,5 +1,5 @@
 import page { FakeStorage }
-import ./season { Run }
+import ./rule_helpers { run_at }
 
 with Storage = FakeStorage()
 
@@ -21,10 +21,6 @@ Grudging is Storage {
     @saves_left -= 1
     Storage.set(area, key, value)
   }
-}
-
-fn second_night(number: season.SeasonNumber) -> KeptRun {
-  Run(number).after_win(634) else panic("the season is over")
 }
 
 // Before each run had a key of its own, they were all kept like this.
@@ -54,7 +50,7 @@ test "whenever saves are refused, tabs agree with a plain list of the runs that 
     with Storage = Grudging { saves_left: if turn.refuses_saves { 0 } else { 1000 } } {
       match turn.step {
         :win(number) => {
-          tabs[turn.tab] = add(second_night(number))
+          tabs[turn.tab] = add(run_at(number, 2, 634))
           expect (tabs[turn.tab] is none) == turn.refuses_saves
           if not turn.refuses_saves { waiting.push(number) }
         }
@@ -106,21 +102,21 @@ test "while saves are refused, an earlier version's runs can be played, and none
 }
 
 test "a run that the browser won't remove can still be played, and ends if it allows a save" {
-  shown = add(second_night(42)) else panic("the run wasn't kept")
+  shown = add(run_at(42, 2, 634)) else panic("the run wasn't kept")
   saves_left = each(0, 1)
   with Storage = Grudging { saves_left, allows_removal: false } { expect remove(shown) }
   expect use_up().size == 1 - saves_left
 }
 
 test "a damaged run can still be played by the tab that shows it, and spoils no other" {
-  other = add(second_night(7)) else panic("the run wasn't kept")
-  shown = add(second_night(42)) else panic("the run wasn't kept")
+  other = add(run_at(7, 2, 634)) else panic("the run wasn't kept")
+  shown = add(run_at(42, 2, 634)) else panic("the run wasn't kept")
   expect Storage.set(:local, shown.key, "bats")
   expect remove(shown) and open() == other
   expect remove(other) and not remove(other)
 }
 
 test "the run that was won last is found among more than nine" {
-  for number in 1..=12 { _ = add(second_night(number)) }
+  for number in 1..=12 { _ = add(run_at(number, 2, 634)) }
   expect use_up() == [1, 2, 3, 4, 5, 6, 7, 8, 9, 10, 11, 12]
 }

@@ -1,27 +1,26 @@
-import test_tabs { BoundingBox, BrowserTab, css, open_blank_tab, wait }
-import ./helpers { choose_night, follow_the_coach, open_game, start_hunt }
+import test_tabs { BoundingBox, css, open_blank_tab, wait }
+import ./helpers {
+  choose_night, follow_the_coach, heading, open_game, roster, small_game, stars_shown, start_hunt,
+  start_small_hunt,
+}
 
 with test_tabs
-
-fn stars_shown(tab: BrowserTab) -> List<Int> {
-  List.filled_by(7, i => tab.count(css("nav button:nth-of-type({i + 1}) .earned")))
-}
 
 test "choosing a night in the middle of a hunt shows it afresh, and Space then starts it" {
   tab = start_hunt()
   tab.press("space")
   choose_night(tab, 3)
-  expect tab.texts(css(".lesson h2")) == ["Night 3 High and Low"]
+  expect heading(tab) == "Night 3 High and Low"
   expect tab.name_of(css("nav [aria-pressed=true]")) == "Night 3: High and Low, 0 of 3 stars"
   tab.press("space")
-  expect tab.texts(css(".roster li")) == ["Jade next", "Indigo hungry", "Coral hungry"]
+  expect roster(tab) == ["Jade next", "Indigo hungry", "Coral hungry"]
   expect tab.is_visible("810 inside") and tab.is_visible("840 in all")
 }
 
 test "Space on a night's button chooses it, and doesn't strike" {
   tab = start_hunt()
   tab.press_in("Night 2: The Relay, 0 of 3 stars", "space")
-  expect tab.texts(css(".lesson h2")) == ["Night 2 The Relay"] and tab.is_visible("Demonstration")
+  expect heading(tab) == "Night 2 The Relay" and tab.is_visible("Demonstration")
 }
 
 test "a win earns stars, which join another tab's and outlast a reload" {
@@ -47,8 +46,7 @@ test "a slower win shows its own result beside the best, and doesn't replace it"
 // Two stars take 300 bats to spare.
 test "a late win shows the stars that it earned, even beside a better record" {
   set_time_limit(2m)
-  tab = start_hunt()
-  tab.resize(400, 800)  // A small picture is quicker to draw.
+  tab = start_small_hunt()
   tab.store(:local, "records", `{"best":[[0,777]]}`)
   wait(12s)
   follow_the_coach(tab)
@@ -58,8 +56,7 @@ test "a late win shows the stars that it earned, even beside a better record" {
 
 test "a win is recorded for its own night, and for no other" {
   set_time_limit(2m)
-  tab = open_game()
-  tab.resize(400, 800)
+  tab = small_game()
   choose_night(tab, 2)
   tab.press("space")
   follow_the_coach(tab)
@@ -72,7 +69,7 @@ test "a demonstration's win earns nothing" {
   set_time_limit(2m)
   tab = open_game()
   wait(6s)
-  expect tab.texts(css(".roster li")) == ["Jade fed", "Coral fed"]
+  expect roster(tab) == ["Jade fed", "Coral fed"]
   expect stars_shown(tab) == [0; 7] and tab.count(css(".banner")) == 0
 }
 
@@ -91,13 +88,12 @@ test "P and the pause button both stop and resume the hunt, and leave Space to s
   tab.click("Pause or resume")
   expect not tab.is_visible("Paused")
   tab.press("space")
-  expect tab.texts(css(".roster li")) == ["Jade lunging", "Coral next"]
+  expect roster(tab) == ["Jade lunging", "Coral next"]
 }
 
 test "Space still works when a hunt ends with the focus on the pause button" {
   set_time_limit(2m)
-  tab = start_hunt()
-  tab.resize(400, 800)
+  tab = start_small_hunt()
   tab.focus("Pause or resume")
   wait(48s)
   expect tab.is_visible("The cave is empty")
@@ -108,8 +104,7 @@ test "Space still works when a hunt ends with the focus on the pause button" {
 // The focus is on the big button, each tool, the Season button or the last night's button.
 test "wherever the focus is when a hunt ends, the next Space does something" {
   set_time_limit(4m)
-  tab = start_hunt()
-  tab.resize(320, 640)
+  tab = start_small_hunt()
   for until_cue in [2400ms, 1000ms, 2800ms] {
     wait(until_cue)
     tab.press("space")
@@ -142,7 +137,7 @@ test "restarting in the middle of a lunge begins the same night again" {
   for _ in 0..2 { tab.press("space") }
   wait(100ms)
   if each(true, false) { tab.press("r") } else { tab.click("Restart the night") }
-  expect tab.texts(css(".roster li")) == ["Orchid next", "Coral hungry", "Jade hungry"]
+  expect roster(tab) == ["Orchid next", "Coral hungry", "Jade hungry"]
   expect tab.is_visible("750 inside")
 }
 
@@ -153,7 +148,7 @@ test "the help pauses the hunt, and keys pressed in it don't reach the game" {
   wait(1s)
   tab.press_in("Back to the cave", "space")
   expect tab.is_focused("Resume") and tab.is_visible("870 inside")
-  expect tab.texts(css(".roster li")) == ["Jade next", "Coral hungry"]
+  expect roster(tab) == ["Jade next", "Coral hungry"]
 }
 
 test "muting outlasts a reload, and M undoes it" {
