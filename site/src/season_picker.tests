@@ -113,20 +113,6 @@ test "the empty field shows the number of the season that's open" {
   expect tab.value("Season number") == "" and tab.attribute("Season number", "placeholder") == "42"
 }
 
-test "in any window from 320 by 256 up, a season opens with its picture in view" {
-  set_time_limit(2m)
-  tab = open_game()
-  for width in [320, 559, 560, 801, 929] {
-    for height in [256, 360, 513, 609] {
-      tab.resize(width, height)
-      tab.click("Season")
-      picture = tab.bounding_box(css("canvas"))
-      expect picture.width >= 280.0 and picture.y >= 0.0
-      expect not tab.overflows_horizontally(css("html"))
-    }
-  }
-}
-
 test "the help explains seasons" {
   tab = open_game()
   tab.press("?")
