@@ -1,6 +1,7 @@
 #!/usr/bin/env python3
 """Runs the built site in Chromium, for what a page test has no step to do or see."""
-from chromium import FrameByFrame, InChromium, main
+from chromium import InChromium, main
+from player import Player
 
 # This runs before the page does, and keeps what the tests can't otherwise reach.
 SPY = """
@@ -37,7 +38,7 @@ class InAHunt(InChromium):
     def setUp(self):
         super().setUp()
         self.tab.run_before_each_page(SPY)
-        self.tab.load()
+        self.tab.load(until="Start the hunt")
         self.tab.press(" ")
         self.tab.wait_for("Strike")
 
@@ -93,7 +94,7 @@ class InAHunt(InChromium):
                     self.assertTrue(self.picture() == before, "the picture has changed")
 
 
-class WithAWaitingRun(FrameByFrame):
+class WithAWaitingRun(Player):
     def test_its_night_can_be_played_if_the_browser_will_neither_save_nor_remove(self):
         self.come_back_to(season=42, night=2, bats=934)
         self.tab.run(
@@ -101,7 +102,8 @@ class WithAWaitingRun(FrameByFrame):
             " () => { throw new DOMException('refused', 'SecurityError') }"
         )
         self.tab.press(" ")
-        self.assertEqual(self.texts(".lesson h2, .inside b"), ["904", "Season 42 Night 2 of 10"])
+        shown = self.tab.texts(".lesson h2, .inside b")
+        self.assertEqual(shown, ["904", "Season 42 Night 2 of 10"])
 
 
 main()

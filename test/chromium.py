@@ -1,4 +1,4 @@
-"""Drives the built site in Chromium, for the scripts beside this file."""
+"""Serves the built site and drives Chromium. Playing the game is left to player.py."""
 import fcntl
 import functools
 import http.server
@@ -12,22 +12,6 @@ import time
 import unittest
 
 CHROMIUM = os.environ.get("CHROME_PATH") or shutil.which("chromium")
-
-# The page gets a frame only when a test asks, so that a slow machine plays the same hunt.
-FRAMES_BY_HAND = """
-{
-  let now = 0, waiting = [];
-  window.painted = (ask => () => new Promise(done => ask(() => ask(done))))(requestAnimationFrame);
-  window.requestAnimationFrame = callback => waiting.push(callback);
-  window.passFrames = async count => {
-    for (let i = 0; i < count; i++) {
-      now += 100;
-      for (const callback of waiting.splice(0)) callback(now);
-      await scheduler.yield();
-    }
-  };
-}
-"""
 
 
 class QuietHandler(http.server.SimpleHTTPRequestHandler):
@@ -84,13 +68,17 @@ class Tab:
     def run_before_each_page(self, script):
         self.call("Page.addScriptToEvaluateOnNewDocument", source=script)
 
-    def load(self):
+    def load(self, until):
+        """Opens the page afresh, and waits until it shows that text."""
         self.run("document.body.remove()")  # So that the old page isn't taken for the new one.
         self.call("Page.navigate", url=self.address)
-        self.wait_for("Start the hunt")
+        self.wait_for(until)
 
     def text(self):
         return self.run("document.body?.innerText") or ""
+
+    def texts(self, selector):
+        return self.run(f"[...document.querySelectorAll({selector!r})].map(it => it.textContent)")
 
     def wait_for(self, text):
         deadline = time.monotonic() + 60
@@ -132,58 +120,6 @@ class InChromium(unittest.TestCase):
         self.addCleanup(self.tab.close)
         threading.Thread(target=server.serve_forever).start()
         self.addCleanup(server.shutdown)
-
-
-class FrameByFrame(InChromium):
-    """The game stands still until `wait` is called."""
-
-    def setUp(self):
-        super().setUp()
-        self.tab.run_before_each_page(FRAMES_BY_HAND)
-        self.tab.load()
-
-    def wait(self, frames):
-        """Lets the game run, at ten frames a second."""
-        self.tab.run(f"passFrames({frames})")
-
-    def come_back(self, **saved):
-        """Opens the page as someone would whose earlier visits saved just these values."""
-        self.tab.run("localStorage.clear()")
-        for key, value in saved.items():
-            self.tab.run(f"localStorage[{key!r}] = {json.dumps(value)!r}")
-        self.tab.load()
-        self.wait(2)
-
-    def come_back_to(self, season, night, bats):
-        self.come_back(runs={"runs": [{"season": season, "night": night, "bats": bats}]})
-
-    def texts(self, selector):
-        return self.tab.run(f"[...document.querySelectorAll({selector!r})].map(it => it.textContent)")
-
-    def lose(self, night=5):
-        self.come_back_to(season=42, night=night, bats=300)
-        self.tab.press(" ")
-        while not self.texts(".banner"):
-            self.wait(10)
-
-    def win_the_feint(self, idle_frames=0):
-        self.come_back()
-        self.tab.press(" ")
-        self.wait(idle_frames)
-        while not self.texts(".banner"):
-            if self.texts("#the-button")[0].startswith(("Feint!", "Now!")):
-                self.tab.press(" ")
-            self.wait(1)
-        self.assertEqual(self.texts(".banner h2"), ["Every snake is fed"])
-
-    def win_a_season(self):
-        self.come_back_to(season=7, night=10, bats=1315)
-        self.tab.press(" ")
-        for frames in (25, 15, 9, 15, 14, 36):
-            self.wait(frames)
-            self.tab.press(" ")
-        self.wait(3)
-        self.assertEqual(self.texts(".banner h2"), ["The season is complete"])
 
 
 def main():

@@ -1,6 +1,7 @@
 #!/usr/bin/env python3
 """Looks at the built site's pixels with forced colors on, which a page test can't do."""
-from chromium import FrameByFrame, main
+from chromium import main
+from player import Player
 
 # Gives the share of each mark's box that stands out from its ground's commonest color, by the
 # contrast of 4.5 to 1 that WCAG asks of text. A button's mark is its first words, or its icon.
@@ -34,7 +35,7 @@ INK = """async (png, grounds, marks) => {
 RECORDS = {"best": [[1, 700], [3, 10]]}
 
 
-class InHighContrast(FrameByFrame):
+class InHighContrast(Player):
     def setUp(self):
         super().setUp()
         self.tab.resize(390, 760, 2)

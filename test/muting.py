@@ -1,6 +1,7 @@
 #!/usr/bin/env python3
 """Listens to the built site as it's muted, which a page test can't do."""
-from chromium import FrameByFrame, main
+from chromium import main
+from player import LUNGE_FRAMES, Player
 
 # The page's sounds go on a tape in place of the speakers. It only moves when a test winds it on.
 TAPE = """
@@ -31,7 +32,7 @@ ANOTHER_TAB_MUTES = """new Promise(heard => {
 })"""
 
 
-class Muting(FrameByFrame):
+class Muting(Player):
     def setUp(self):
         super().setUp()
         self.tab.resize(320, 640, 1)  # A small picture is quicker to draw.
@@ -51,7 +52,7 @@ class Muting(FrameByFrame):
 
     def miss(self):
         self.lunge()
-        self.wait(3)
+        self.wait(LUNGE_FRAMES)
 
     def press_m(self):
         self.tab.press("m")

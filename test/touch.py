@@ -3,7 +3,8 @@
 
 A browser moves such a touch to whichever control under the finger it takes to be meant.
 """
-from chromium import FrameByFrame, main
+from chromium import main
+from player import Player
 
 # Notes what each touch and its click were given to, and keeps them from the game.
 WHERE_TAPS_GO = """
@@ -26,7 +27,7 @@ def middle(box):
     return (box["left"] + box["right"]) / 2, (box["top"] + box["bottom"]) / 2
 
 
-class WithAFinger(FrameByFrame):
+class WithAFinger(Player):
     def setUp(self):
         super().setUp()
         self.tab.call("Emulation.setTouchEmulationEnabled", enabled=True)
@@ -46,7 +47,7 @@ class WithAFinger(FrameByFrame):
         self.tab.run("painted()")
 
     def hunt(self):
-        return self.texts(".lesson h2, .caption, .tally .inside b, .roster li")
+        return self.tab.texts(".lesson h2, .caption, .tally .inside b, .roster li")
 
     def test_a_tap_at_the_top_of_the_picture_is_not_for_the_button_above_it(self):
         for width, height, button in [
@@ -68,13 +69,14 @@ class WithAFinger(FrameByFrame):
         for radius in (12, 20):
             self.open_waiting_run(390, 760)
             self.tap(*middle(self.tab.box(".draw")), radius)
-            self.assertRegex(self.texts(".lesson h2")[0], r"^Season (?!42 )\d+ Night 1 of 10$")
+            self.assertRegex(self.tab.texts(".lesson h2")[0], r"^Season (?!42 )\d+ Night 1 of 10$")
 
     def test_a_tap_just_under_the_picture_does_nothing(self):
         self.open_waiting_run(1024, 768)
         picture = self.tab.box("canvas")
         self.tap(middle(picture)[0], picture["bottom"] + 3, radius=20)
-        self.assertEqual(self.texts(".caption, .news"), ["Demonstration", "Your run has been carried on."])
+        shown = self.tab.texts(".caption, .news")
+        self.assertEqual(shown, ["Demonstration", "Your run has been carried on."])
 
     def controls(self):
         return self.tab.run(
