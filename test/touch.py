@@ -1,7 +1,7 @@
 #!/usr/bin/env python3
-"""Taps the built site with a touch as wide as a finger, which a page test can't do.
+"""Taps the built site with a pen, or a touch as wide as a finger, which a page test can't do.
 
-A browser moves such a touch to whichever control under the finger it takes to be meant.
+A browser moves a wide touch to whichever control under the finger it takes to be meant.
 """
 from chromium import main
 from player import Player
@@ -108,6 +108,24 @@ class WithAFinger(Player):
             ]
             with self.subTest(window=window):
                 self.assertEqual(strays, [], f"{len(strays)} of {2 * len(taps)} taps strayed")
+
+
+class WithAPen(Player):
+    def pen(self, step):
+        """Puts it down on the picture or lifts it, and gives what the page then shows."""
+        x, y = middle(self.tab.box("canvas"))
+        self.tab.call(
+            "Input.dispatchMouseEvent",
+            type=step, x=x, y=y, button="left", clickCount=1, pointerType="pen",
+        )
+        return self.tab.texts(".caption, .tally .inside b, .roster li")
+
+    def test_it_starts_a_hunt_as_it_lifts_and_strikes_as_it_goes_down(self):
+        self.come_back_to(season=42, night=2, bats=934)
+        self.assertEqual(self.pen("mousePressed")[0], "Demonstration")
+        self.assertEqual(self.pen("mouseReleased"), ["904", "Coral next", "Jade hungry"])
+        self.assertEqual(self.pen("mousePressed"), ["904", "Coral lunging", "Jade next"])
+        self.assertEqual(self.pen("mouseReleased"), ["904", "Coral lunging", "Jade next"])
 
 
 main()

@@ -1,7 +1,8 @@
 // Whole hunts on the page, from the demonstration to the result.
 import test_tabs { css, wait }
 import ./helpers {
-  follow_the_coach, heading, open_game, roster, start_hunt, start_small_hunt, tally,
+  choose_night, follow_the_coach, heading, open_game, play_night, press_on_cue, roster, small_game,
+  start_hunt, start_small_hunt, tally,
 }
 
 with test_tabs
@@ -56,10 +57,7 @@ test "a hunt with no strikes ends with every bat gone, and can be tried again" {
 test "a lost night counts only the snakes that went hungry, and earns nothing" {
   set_time_limit(2m)
   tab = start_small_hunt()
-  while not tab.is_visible("Feint!") { wait(100ms) }
-  tab.press("space")
-  while not tab.is_visible("Now!") { wait(100ms) }
-  tab.press("space")
+  for cue in ["Feint!", "Now!"] { press_on_cue(tab, cue) }
   wait(48s)
   expect roster(tab) == ["Jade hungry", "Coral fed"]
   expect tab.texts(css(".banner > *")) == ["The cave is empty", "1 snake goes hungry tonight."]
@@ -81,6 +79,19 @@ test "following the coach feeds both snakes, and leads to the next night" {
   wait(1500ms)
   tab.click("On to night 2")
   expect heading(tab) == "Night 2 The Relay" and tab.is_visible("Demonstration")
+}
+
+test "a win on night 7 leads to a season's first night" {
+  set_time_limit(2m)
+  tab = small_game()
+  choose_night(tab, 7)
+  play_night(tab, [9, 15, 38, 42, 51, 52, 64, 124])
+  expect tab.count(css(".banner .earned")) == 3
+  expect tab.is_visible("It took 8 strikes, with 520 bats to spare.")
+  wait(1700ms)
+  tab.click("On to a season")
+  expect heading(tab).starts_with("Season ") and heading(tab).ends_with(" Night 1 of 10")
+  expect tab.is_visible("Demonstration") and tab.is_visible("900 in all")
 }
 
 test "nothing breaks under random use" {

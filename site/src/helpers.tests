@@ -44,6 +44,11 @@ pub fn start_small_hunt() -> BrowserTab {
   tab
 }
 
+pub fn press_on_cue(tab: BrowserTab, cue: Str) {
+  while not tab.is_visible(cue) { wait(100ms) }
+  tab.press("space")
+}
+
 // Presses the button whenever the coach says to, until the hunt is over.
 pub fn follow_the_coach(tab: BrowserTab) {
   while tab.count(css(".banner")) == 0 {

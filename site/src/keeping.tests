@@ -174,6 +174,22 @@ test "the help, muting, a refused number and a hidden tab don't end a run that's
   expect shown(tab) == "Season 42 Night 3 of 10, 3 snakes, 1026 in all"
 }
 
+test "runs under keys of their own open from the newest to the oldest" {
+  set_time_limit(2m)
+  tab = small_game()
+  for key in ["runs", "runs/witness"] { tab.store(:local, key, `{"runs":[]}`) }
+  tab.store(:local, "runs/9", stored_text(42, 3, 1026))
+  tab.store(:local, "runs/10", stored_text(7, 5, 300))
+  tab.reload()
+  expect shown(tab) == "Season 7 Night 5 of 10, 3 snakes, 300 in all"
+  tab.press("space")
+  tab.reload()
+  expect shown(tab) == "Season 42 Night 3 of 10, 3 snakes, 1026 in all"
+  tab.press("r")
+  tab.reload()
+  expect shown(tab) == the_feint
+}
+
 test "a damaged run isn't carried on, and the stars and the best still count" {
   set_time_limit(2m)
   tab = small_game()

@@ -1,5 +1,7 @@
 import test_tabs { BrowserTab, css, open_blank_tab, wait }
-import ./helpers { heading, phone_with_waiting_run, roster, start_hunt, win_night }
+import ./helpers {
+  choose_night, heading, open_game, phone_with_waiting_run, roster, start_hunt, tally, win_night,
+}
 import ./rule_helpers { run_at }
 
 with test_tabs
@@ -142,4 +144,35 @@ test "a finger that's still down when the game moves on makes no press as it lif
   before = (offer(tab), roster(tab))
   tab.finger_up()
   expect (offer(tab), roster(tab)) == before
+}
+
+test "a double click is two presses" {
+  tab = open_game()
+  tab.double_click(big_button)
+  expect heading(tab) == "Night 1 The Feint" and tally(tab)[..2] == ["870 inside", "30 flying"]
+  expect roster(tab) == ["Jade lunging", "Coral next"]
+}
+
+test "two fingers at once spend two snakes' turns, and no more as they lift" {
+  tab = open_blank_tab()
+  tab.add_touch_screen()
+  tab.visit("/")
+  choose_night(tab, 3)
+  tab.tap(picture)
+  tab.finger_down(picture, 130.0, 40.0)
+  tab.finger_down(picture, 170.0, 40.0, finger: 2)
+  expect roster(tab) == ["Jade lunging", "Indigo lunging", "Coral next"]
+  for finger in [1, 2] { tab.finger_up(finger: finger) }
+  expect roster(tab) == ["Jade lunging", "Indigo lunging", "Coral next"]
+}
+
+test "Space strikes with Alt held, but with Shift only as it's let go on the big button" {
+  tab = open_game()
+  choose_night(tab, 3)
+  for key in ["space", "alt+space"] { tab.press(key) }
+  expect tab.is_focused(big_button)
+  for key in ["shift", "space"] { tab.key_down(key) }
+  expect roster(tab) == ["Jade lunging", "Indigo next", "Coral hungry"]
+  tab.key_up("space")
+  expect roster(tab) == ["Jade lunging", "Indigo lunging", "Coral next"]
 }

@@ -60,6 +60,16 @@ test "going to type pauses the hunt, and a refused number leaves it as it was" {
   expect not tab.is_visible("Paused") and not tab.is_visible(refusal)
 }
 
+test "passing the season's number with Tab pauses the hunt" {
+  tab = start_hunt()
+  tab.focus("Season")
+  expect not tab.is_visible("Paused")
+  for _ in 0..2 { tab.press("tab") }
+  wait(1s)
+  expect tab.is_focused("Open that season")
+  expect tab.is_visible("Paused") and tab.is_visible("870 inside")
+}
+
 test "no typed key reaches the game" {
   set_time_limit(2m)
   tab = start_season_hunt()

@@ -1,8 +1,8 @@
 // The stars that the seven nights earn, as the page shows and keeps them.
 import test_tabs { css, wait }
 import ./helpers {
-  choose_night, follow_the_coach, open_game, roster, small_game, stars_shown, start_hunt,
-  start_small_hunt,
+  choose_night, follow_the_coach, open_game, press_on_cue, result, roster, small_game, stars_shown,
+  start_hunt, start_small_hunt,
 }
 
 with test_tabs
@@ -36,6 +36,24 @@ test "a late win shows the stars that it earned, even beside a better record" {
   follow_the_coach(tab)
   expect tab.is_visible("It took 3 strikes, with 253 bats to spare.")
   expect tab.count(css(".banner .earned")) == 1 and stars_shown(tab)[0] == 3
+}
+
+test "a win after the last bat has come out has none to spare, and earns one star" {
+  set_time_limit(2m)
+  tab = start_small_hunt()
+  press_on_cue(tab, "Now!")
+  while not tab.is_visible("0 inside") { wait(100ms) }
+  expect roster(tab) == ["Jade fed", "Coral next"]
+  press_on_cue(tab, "Now!")
+  wait(2s)
+  expect result(tab) == [
+    "Every snake is fed",
+    "It took 2 strikes, with 0 bats to spare.",
+    "Three stars take 600. Your best is 0.",
+  ]
+  expect tab.count(css(".banner .earned")) == 1
+  tab.reload()
+  expect stars_shown(tab) == [1, 0, 0, 0, 0, 0, 0]
 }
 
 test "a win is recorded for its own night, and for no other" {

@@ -1,5 +1,5 @@
 #!/usr/bin/env python3
-"""Listens to the built site as it's muted, which a page test can't do."""
+"""Listens to the built site, and mutes it, which a page test can't do."""
 from chromium import main
 from player import LUNGE_FRAMES, Player
 
@@ -32,7 +32,7 @@ ANOTHER_TAB_MUTES = """new Promise(heard => {
 })"""
 
 
-class Muting(Player):
+class Listening(Player):
     def setUp(self):
         super().setUp()
         self.tab.resize(320, 640, 1)  # A small picture is quicker to draw.
@@ -70,6 +70,16 @@ class Muting(Player):
     def mute_and_unmute(self):
         self.press_m()
         self.press_m()
+
+    def test_a_win_is_followed_by_its_chimes_alone(self):
+        self.win_the_feint()
+        self.assertGreater(self.peak(1, 1.5), 0.01)
+        self.assertEqual(self.peak(1.75, 10), 0)
+
+    def test_a_tenth_win_is_followed_by_the_closing_tune(self):
+        self.win_a_season()
+        self.assertGreater(self.peak(2, 2.5), 0.01)
+        self.assertEqual(self.peak(3.2, 10), 0)
 
     def test_however_the_game_is_muted_no_sound_goes_on_or_comes_back(self):
         for sound in (self.lunge, self.miss, self.lose, self.win_the_feint, self.win_a_season):
