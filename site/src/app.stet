@@ -2,20 +2,20 @@ import widgets/tooltips
 import ./commands
 import ./game
 import ./help { Help }
-import ./keeping
+import ./kept/run_store
+import ./kept/tab_run
 import ./panel { Controls, Tally }
-import ./shelf
 import ./sound
 import ./stage { Stage }
 import ./toolbar { Toolbar }
 
 // Nothing is saved but a win that the player has just earned, the run that it leaves waiting, and
 // the choice to mute.
-claim never uses Storage.set except [game.save_win, game.save_score, shelf.store, sound.toggle]
-claim never uses shelf.store except [shelf.add, shelf.remove, shelf.spread]
-claim never uses keeping.keep except [game.save_run]
-claim never uses shelf.add except [keeping.keep]
-claim never uses shelf.remove except [keeping.release]
+claim never uses Storage.set except [game.save_win, game.save_score, run_store.store, sound.toggle]
+claim never uses run_store.store except [run_store.add, run_store.remove, run_store.spread]
+claim never uses tab_run.keep except [game.save_run]
+claim never uses run_store.add except [tab_run.keep]
+claim never uses run_store.remove except [tab_run.release]
 
 // Every tone is scheduled in the one function that heeds that choice.
 claim never uses sound.start except [sound.play]

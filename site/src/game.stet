@@ -1,7 +1,7 @@
 // The page's state, and everything that changes it.
 import storage
 import ./events { Counts }
-import ./keeping
+import ./kept/tab_run
 import ./nights { NightIndex }
 import ./records { Records }
 import ./score { Best, Score }
@@ -19,12 +19,12 @@ live saved_best = storage.slot("best_season", Best {})
 pub live best = @saved_best.value
 
 fn opening() -> Session {
-  claim match keeping.held {
-    some(kept) => result.is_showing(kept.run.season, kept.run.night, kept.run.bats)
+  claim match tab_run.held {
+    some(entry) => result.is_showing(entry.run.season, entry.run.night, entry.run.bats)
     none => result.venue == :night(0) and result.phase == :watching
   }
 
-  session.watch(if keeping.held is some(kept) { :season(kept.run) } else { :night(0) })
+  session.watch(if tab_run.held is some(entry) { :season(entry.run) } else { :night(0) })
 }
 
 pub fn run(seconds: F64) {
@@ -93,24 +93,24 @@ spec fn is_earned(next: Run, by: Session) -> Bool {
 fn save_run(next: Run) {
   proved require is_earned(next, @current)
 
-  keeping.keep(next)
+  tab_run.keep(next)
 }
 
 pub fn choose_night(index: NightIndex) {
   claim @current.venue == :night(index) and @current.phase == :watching
-  claim keeping.held is none
+  claim tab_run.held is none
 
   Window.focus("the-button")
-  _ = keeping.release()
+  _ = tab_run.release()
   @current = session.watch(:night(index))
 }
 
 pub fn choose_season(number: SeasonNumber) {
   claim @current.is_showing(number, 1, 900)
-  claim keeping.held is none
+  claim tab_run.held is none
 
   Window.focus("the-button")
-  _ = keeping.release()
+  _ = tab_run.release()
   @current = session.watch(:season(Run(number)))
 }
 
@@ -127,15 +127,15 @@ pub fn press() {
   claim never uses Session.run
 
   // A night that has been started isn't held for a second try.
-  claim if @current.phase == :playing { keeping.held is none and keeping.news is none }
+  claim if @current.phase == :playing { tab_run.held is none and tab_run.news is none }
 
   before = events.counts_of(@current.hunt)
   @current.press(draw_season())
   play_sounds_since(before)
 
   // No night can be tried twice in one run, whether after a reload or in another tab.
-  if @current.phase == :playing and not keeping.release() {
-    keeping.catch_up()
+  if @current.phase == :playing and not tab_run.release() {
+    tab_run.catch_up()
     @current = opening()
   }
 }
@@ -159,9 +159,9 @@ pub fn pause() {
 
 pub fn restart() {
   claim @current.is_fresh_try(old @current.venue.restarted())
-  claim keeping.held is none
+  claim tab_run.held is none
 
-  _ = keeping.release()
+  _ = tab_run.release()
   @current = session.play(@current.venue.restarted())
 }
 

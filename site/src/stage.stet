@@ -1,7 +1,7 @@
 // The canvas, and the loop that keeps it moving.
 import browser
 import ./game
-import ./keeping
+import ./kept/tab_run
 import ./nights { NightIndex }
 import ./paint/scene { Painter }
 import ./pressing
@@ -26,7 +26,7 @@ pub view Stage() {
     ></canvas>
     if game.current.phase == :watching { <p class="caption">"Demonstration"</p> }
     <div role="status">
-      if keeping.news is some(news) { <p class="news">{news.line}</p> }
+      if tab_run.news is some(news) { <p class="news">{news.line}</p> }
       <Banner/>
     </div>
   </div>

@@ -3,7 +3,7 @@
 // A browser that refuses saves may still allow a removal. So each run gets a key of its own, and
 // can be ended without a save. They're "runs/1", "runs/2" and so on, with the newest last.
 import json
-import ./kept { Kept, KeptRun }
+import ./run_list { KeptRun, RunList }
 
 // A run waits in this list until the browser allows it a key. Earlier versions left them all here.
 const list_key = "runs"
@@ -15,17 +15,17 @@ const witness_key = "runs/witness"
 pub data Entry { key: Text, run: KeptRun }
 
 // It's read afresh each time, since another tab may have changed it while this one slept.
-fn stored(key: Str) -> Kept? { json.try_decode<Kept>(try Storage.get(:local, key)) }
+fn stored(key: Str) -> RunList? { json.try_decode<RunList>(try Storage.get(:local, key)) }
 
 // Returns false if the browser refuses. With none, it removes the key.
-fn store(key: Str, kept: Kept?) -> Bool {
+fn store(key: Str, list: RunList?) -> Bool {
   // The stars and the best have keys of their own, so this can't touch them.
   proved require key.starts_with("runs")
   claim before Storage.set(_, changed, text) {
-    changed == key and if text is some(written) { json.try_decode<Kept>(written) == kept }
+    changed == key and if text is some(written) { json.try_decode<RunList>(written) == list }
   }
 
-  Storage.set(:local, key, kept.map(it => json.encode(it)))
+  Storage.set(:local, key, list.map(it => json.encode(it)))
 }
 
 fn own_key(number: Int) -> Text { "runs/{number}" }
@@ -40,9 +40,9 @@ fn keys() -> List<Text> { numbers_in_use().map(own_key) + [list_key] }
 // Moves the list's runs to keys of their own, for as long as the browser allows.
 fn spread() {
   // It makes up no runs.
-  claim before store(_, kept) {
+  claim before store(_, list) {
     last stored(_) returned some(found)
-      and every run: KeptRun { times_in(kept, run) <= times_in(found, run) }
+      and every run: KeptRun { times_in(list, run) <= times_in(found, run) }
   }
 
   found = stored(list_key) else return
@@ -51,7 +51,7 @@ fn spread() {
     invariant every other: KeptRun { times_in(list, other) <= times_in(found, other) }
 
     key = own_key((numbers_in_use().last() else 0) + 1)
-    if not (store(witness_key, Kept {}) and store(key, Kept { runs: [run] })) { return }
+    if not (store(witness_key, RunList {}) and store(key, RunList { runs: [run] })) { return }
     _ = list.remove(run)
     if not store(list_key, copy list) {
       // A run that was in both places would be good for two tries.
@@ -74,9 +74,9 @@ pub fn open() -> Entry? {
 // Returns none if the browser refuses.
 pub fn add(run: KeptRun) -> Entry? {
   claim store called
-  claim before store(_, kept) { store called or kept?.newest() == run }
+  claim before store(_, list) { store called or list?.newest() == run }
 
-  var list = stored(list_key) else Kept {}
+  var list = stored(list_key) else RunList {}
   list.add(run)
   if store(list_key, list) { open() } else { none }
 }
@@ -85,15 +85,15 @@ pub fn add(run: KeptRun) -> Entry? {
 pub fn remove(entry: Entry) -> Bool {
   // Whatever the browser refuses, no other run is lost.
   claim before store(key, rest) {
-    last stored(key) returned some(kept) and every other: KeptRun {
-      other == entry.run or times_in(rest, other) == times_in(kept, other)
+    last stored(key) returned some(list) and every other: KeptRun {
+      other == entry.run or times_in(rest, other) == times_in(list, other)
     }
   }
 
   for key in keys() {
-    var kept = stored(key) else continue
-    if not kept.remove(entry.run) { continue }
-    if not (kept.runs.is_empty() and store(key, none)) { _ = store(key, kept) }
+    var list = stored(key) else continue
+    if not list.remove(entry.run) { continue }
+    if not (list.runs.is_empty() and store(key, none)) { _ = store(key, list) }
     return true
   }
 
@@ -108,4 +108,4 @@ fn is_erased_or_damaged(key: Str) -> Bool {
   key != list_key and Storage.get(:local, witness_key) is none
 }
 
-spec fn times_in(kept: Kept?, run: KeptRun) -> Int { kept?.runs.count(it => it == run) else 0 }
+spec fn times_in(list: RunList?, run: KeptRun) -> Int { list?.runs.count(it => it == run) else 0 }

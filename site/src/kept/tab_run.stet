@@ -1,9 +1,9 @@
 // Keeps this tab's run in the browser while it's between two nights.
-import ./kept { KeptRun }
-import ./shelf
+import ./run_list { KeptRun }
+import ./run_store
 
 // This tab's run, if the browser is keeping it. The page opens with the newest.
-pub var held: shelf.Entry? = shelf.open()
+pub var held: run_store.Entry? = run_store.open()
 
 pub table News | line: Str {
   carried_on   | "Your run has been carried on."
@@ -14,10 +14,10 @@ pub table News | line: Str {
 pub var news: News? = if @held is none { none } else { :carried_on }
 
 pub fn keep(run: KeptRun) {
-  claim shelf.add.calls.size == 1
-  claim before shelf.add(added) { added == run }
+  claim run_store.add.calls.size == 1
+  claim before run_store.add(added) { added == run }
 
-  @held = shelf.add(run)
+  @held = run_store.add(run)
 }
 
 // From now on, a reload won't bring this tab's run back. Returns false if another tab has already
@@ -29,11 +29,11 @@ pub fn release() -> Bool {
   claim if old @held is none { result and Storage.set never called }
 
   @news = none
-  shelf.remove(@held.take() else return true)
+  run_store.remove(@held.take() else return true)
 }
 
 // Takes up whichever run a reload would, in place of one that another tab has released.
 pub fn catch_up() {
-  @held = shelf.open()
+  @held = run_store.open()
   @news = :overtaken
 }

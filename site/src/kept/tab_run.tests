@@ -1,12 +1,12 @@
 import json
 import test_tabs { BrowserTab, becomes_true, css, wait }
-import ./helpers {
+import ../helpers {
   choose_night, heading, open_season, play_night, result, roster, small_game, stars_shown, tally,
   win_night, win_nights,
 }
-import ./kept { Kept }
-import ./rule_helpers { next_night, stored_text }
-import ./season { Run }
+import ./run_list { RunList }
+import ../rule_helpers { next_night, stored_text }
+import ../season { Run }
 
 with test_tabs
 
@@ -30,7 +30,7 @@ fn come_back_to(tab: BrowserTab, number: Int, night: Int, bats: Int) -> Run {
   tab.store(:local, storage_key, text)
   tab.reload()
   wait(200ms)
-  json.decode<Kept>(text).runs[0]
+  json.decode<RunList>(text).runs[0]
 }
 
 fn after_winning(nights: Int) -> BrowserTab {

@@ -1,5 +1,5 @@
 import page { FakeStorage }
-import ./rule_helpers { run_at }
+import ../rule_helpers { run_at }
 
 with Storage = FakeStorage()
 
