@@ -2,6 +2,8 @@ import widgets/tooltips
 import ./commands
 import ./game
 import ./help { Help }
+import ./kept/inbox
+import ./kept/run_list
 import ./kept/run_store
 import ./kept/tab_run
 import ./panel { Controls, Tally }
@@ -11,10 +13,21 @@ import ./toolbar { Toolbar }
 
 // Nothing is saved but a win that the player has just earned, the run that it leaves waiting, and
 // the choice to mute.
-claim never uses Storage.set except [game.save_win, game.save_score, run_store.store, sound.toggle]
-claim never uses run_store.store except [run_store.add, run_store.remove, run_store.spread]
+claim never uses Storage.set except [
+  game.save_win,
+  game.save_score,
+  run_list.save,
+  run_list.erase,
+  sound.toggle,
+]
+
+claim never uses run_list.save except [inbox.add, inbox.move_to_own_keys, run_store.remove]
+claim never uses run_list.erase except [inbox.move_to_own_keys, run_store.remove]
+
+// A run has one way in, which starts at a win, and one way out.
 claim never uses tab_run.keep except [game.save_run]
 claim never uses run_store.add except [tab_run.keep]
+claim never uses inbox.add except [run_store.add]
 claim never uses run_store.remove except [tab_run.release]
 
 // Every tone is scheduled in the one function that heeds that choice.

@@ -1,3 +1,4 @@
+import json
 import page { FakeStorage }
 import ../rule_helpers { run_at }
 
@@ -32,7 +33,7 @@ fn keep_as_before(numbers: [SmallSeason]) {
 // Starts every night that's waiting, as a player would by reloading, and gives their seasons.
 fn use_up() -> List<Int> {
   var numbers = List<Int>()
-  while open() is some(found) {
+  while tidy_and_find_newest() is some(found) {
     numbers.insert(0, found.run.season)
     expect remove(found)
   }
@@ -45,7 +46,8 @@ test "whenever saves are refused, tabs agree with a plain list of the runs that 
   turns: List<Turn>,
 ) {
   keep_as_before(earlier)
-  var waiting = earlier.map(number => Int(number)), tabs = List.filled_by(3, _ => open())
+  var waiting = earlier.map(number => Int(number))
+  var tabs = List.filled_by(3, _ => tidy_and_find_newest())
   for turn in turns {
     with Storage = Grudging { saves_left: if turn.refuses_saves { 0 } else { 1000 } } {
       match turn.step {
@@ -55,7 +57,7 @@ test "whenever saves are refused, tabs agree with a plain list of the runs that 
           if not turn.refuses_saves { waiting.push(number) }
         }
         :reload => {
-          tabs[turn.tab] = open()
+          tabs[turn.tab] = tidy_and_find_newest()
           expect tabs[turn.tab]?.run.season == waiting.last()
         }
         :start => if tabs[turn.tab].take() is some(shown) {
@@ -76,26 +78,27 @@ test "however few saves are allowed, moving runs to their own keys keeps each on
   keep_as_before(earlier)
   for allowance in allowances {
     with Storage = Grudging { saves_left: allowance % 8 } {
-      expect open()?.run.season == earlier.last()
+      expect tidy_and_find_newest()?.run.season == earlier.last()
     }
   }
 
   expect Storage.keys(:local).size <= earlier.size + 2
-  expect keys().flat_map(key => stored(key)?.runs else []).map(run => Int(run.season)) == earlier
+  expect keys().flat_map(key => run_list.read(key)?.runs else []).map(run => Int(run.season))
+    == earlier
 }
 
 test "while saves are refused, an earlier version's only run is good for one try" {
   keep_as_before([1])
   with Storage = Grudging { saves_left: 0 } {
-    shown = open() else panic("no run was found")
-    expect remove(shown) and not remove(shown) and open() is none
+    shown = tidy_and_find_newest() else panic("no run was found")
+    expect remove(shown) and not remove(shown) and tidy_and_find_newest() is none
   }
 }
 
 test "while saves are refused, an earlier version's runs can be played, and none is lost" {
   keep_as_before([1, 2])
   with Storage = Grudging { saves_left: 0 } {
-    expect open() is some(shown) and shown.run.season == 2 and remove(shown)
+    expect tidy_and_find_newest() is some(shown) and shown.run.season == 2 and remove(shown)
   }
 
   expect use_up() == [1, 2]
@@ -112,7 +115,7 @@ test "a damaged run can still be played by the tab that shows it, and spoils no 
   other = add(run_at(7, 2, 634)) else panic("the run wasn't kept")
   shown = add(run_at(42, 2, 634)) else panic("the run wasn't kept")
   expect Storage.set(:local, shown.key, "bats")
-  expect remove(shown) and open() == other
+  expect remove(shown) and tidy_and_find_newest() == other
   expect remove(other) and not remove(other)
 }
 

@@ -3,7 +3,7 @@ import ./run_list { KeptRun }
 import ./run_store
 
 // This tab's run, if the browser is keeping it. The page opens with the newest.
-pub var held: run_store.Entry? = run_store.open()
+pub var held: run_store.Entry? = run_store.tidy_and_find_newest()
 
 pub table News | line: Str {
   carried_on   | "Your run has been carried on."
@@ -34,6 +34,6 @@ pub fn release() -> Bool {
 
 // Takes up whichever run a reload would, in place of one that another tab has released.
 pub fn catch_up() {
-  @held = run_store.open()
+  @held = run_store.tidy_and_find_newest()
   @news = :overtaken
 }
