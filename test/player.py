@@ -48,7 +48,8 @@ class Player(InChromium):
         self.wait(2)
 
     def come_back_to(self, season, night, bats):
-        self.come_back(runs={"runs": [{"season": season, "night": night, "bats": bats}]})
+        run, empty = {"season": season, "night": night, "bats": bats}, {"runs": []}
+        self.come_back(**{"runs": empty, "runs/witness": empty, "runs/1": {"runs": [run]}})
 
     def lose(self, night=5):
         self.come_back_to(season=42, night=night, bats=300)

@@ -1,6 +1,6 @@
 // The steps and readings that the page's tests share.
 import test_tabs { BrowserTab, css, open_blank_tab, open_tab, wait }
-import ./rule_helpers { next_night }
+import ./rule_helpers { next_night, stored_text }
 import ./season { Run, SeasonNumber }
 import ./session
 import ./venue { Venue }
@@ -20,12 +20,18 @@ pub fn small_game() -> BrowserTab {
   tab
 }
 
+// Leaves in the browser what a win would, if this were its only run.
+pub fn store_waiting_run(tab: BrowserTab, number: Int, night: Int, bats: Int) {
+  for key in ["runs", "runs/witness"] { tab.store(:local, key, `{"runs":[]}`) }
+  tab.store(:local, "runs/1", stored_text(number, night, bats))
+}
+
 // A touch screen that's small enough for the page to scroll, on night 2 of season 42.
 pub fn phone_with_waiting_run() -> BrowserTab {
   tab = open_blank_tab()
   tab.add_touch_screen()
   tab.resize(360, 560)
-  tab.store(:local, "runs", `{"runs":[{"season":42,"night":2,"bats":934}]}`)
+  store_waiting_run(tab, 42, 2, 934)
   tab.visit("/")
   tab.set_frame_rate(10)
   wait(200ms)

@@ -1,6 +1,6 @@
 // How the page fits a phone or a small window.
-import test_tabs { BoundingBox, css, open_blank_tab }
-import ./helpers { choose_night, open_game }
+import test_tabs { BoundingBox, css, open_blank_tab, wait }
+import ./helpers { choose_night, open_game, small_game, store_waiting_run }
 
 with test_tabs
 
@@ -56,5 +56,19 @@ test "in any window from 320 by 256 up, a season opens with its picture in view"
       expect picture.width >= 280.0 and picture.y >= 0.0
       expect not tab.overflows_horizontally(css("html"))
     }
+  }
+}
+
+test "a carried-on run's line is in view and clear of the button, even in the smallest windows" {
+  set_time_limit(2m)
+  tab = small_game()
+  for (width, height) in [(320, 256), (390, 360), (560, 256), (667, 375), (320, 640), (929, 513)] {
+    tab.resize(width, height)
+    store_waiting_run(tab, 42, 10, 3600)
+    tab.reload()
+    wait(200ms)
+    (line, button) = (tab.bounding_box(css(".news")), tab.bounding_box("Start the hunt"))
+    expect line.x >= 0.0 and line.y >= 0.0 and line.y + line.height <= F64(height)
+    expect line.y + line.height <= button.y or line.x + line.width <= button.x
   }
 }

@@ -1,17 +1,15 @@
 import json
 import test_tabs { BrowserTab, becomes_true, css, wait }
 import ../helpers {
-  choose_night, heading, open_season, play_night, result, roster, small_game, stars_shown, tally,
-  win_night, win_nights,
+  choose_night, heading, open_season, play_night, result, roster, small_game, stars_shown,
+  store_waiting_run, tally, win_night, win_nights,
 }
-import ./run_list { RunList }
 import ../rule_helpers { next_night, stored_text }
 import ../season { Run }
+import ./run_list { RunList }
 
 with test_tabs
 
-// Earlier versions kept every run under this key, so most of these tests open one of theirs.
-const storage_key = "runs"
 const carried_on = "Your run has been carried on."
 const old_records = `{"best":[[0,720]]}`
 const old_best = `{"score":{"season":7,"nights":3,"to_spare":410}}`
@@ -26,11 +24,10 @@ const the_feint = "Night 1 The Feint, 2 snakes, 900 in all"
 
 // Reloads as someone who has got this far on an earlier visit.
 fn come_back_to(tab: BrowserTab, number: Int, night: Int, bats: Int) -> Run {
-  text = stored_text(number, night, bats)
-  tab.store(:local, storage_key, text)
+  store_waiting_run(tab, number, night, bats)
   tab.reload()
   wait(200ms)
-  json.decode<RunList>(text).runs[0]
+  json.decode<RunList>(stored_text(number, night, bats)).runs[0]
 }
 
 fn after_winning(nights: Int) -> BrowserTab {
@@ -38,6 +35,24 @@ fn after_winning(nights: Int) -> BrowserTab {
   open_season(tab, "42")
   expect win_nights(tab, 42, nights) == [634, 726][..nights]
   tab
+}
+
+fn all_stored(tab: BrowserTab) -> List<Text> {
+  keys = tab.stored_keys(:local).filter(key => key.starts_with("runs")).sorted()
+  keys.map(key => "{key} {tab.stored(:local, key) else panic("the key has gone")}")
+}
+
+test "a win leaves its run under a key of its own, which goes when the next night starts" {
+  set_time_limit(2m)
+  tab = after_winning(1)
+  expect all_stored(tab) == [
+    `runs {"runs":[]}`,
+    `runs/1 {"runs":[{"season":42,"night":2,"bats":934}]}`,
+    `runs/witness {"runs":[]}`,
+  ]
+  wait(1500ms)
+  for _ in 0..2 { tab.press("space") }
+  expect all_stored(tab) == [`runs {"runs":[]}`, `runs/witness {"runs":[]}`]
 }
 
 test "a reload on a win's result opens the next night, with the colony that it earned" {
@@ -195,6 +210,7 @@ test "a damaged run isn't carried on, and the stars and the best still count" {
   tab = small_game()
   tab.store(:local, "records", old_records)
   tab.store(:local, "best_season", old_best)
+  key = each("runs/1", "runs")
   cut_short: Text = `{"runs":[{"season":42,"night":3,"bats":102`
   for text in [
     cut_short,
@@ -202,14 +218,14 @@ test "a damaged run isn't carried on, and the stars and the best still count" {
     stored_text(42, 11, 1026),
     stored_text(42, 3, 299),
   ] {
-    tab.store(:local, storage_key, text)
+    tab.store(:local, key, text)
     tab.reload()
     expect shown(tab) == the_feint and stars_shown(tab)[0] == 3
     open_season(tab, "42")
     expect tab.is_visible("Your best is 3 nights with 410 to spare, in season 7.")
   }
 
-  // The next win is kept in its place.
+  // The next win is kept all the same.
   _ = win_nights(tab, 42, 1)
   tab.reload()
   expect shown(tab) == "Season 42 Night 2 of 10, 2 snakes, 934 in all"
@@ -233,18 +249,6 @@ test "Enter, the button or the picture starts a night that's carried on, and the
     expect tab.texts(css("[role=status] p")) == [carried_on]
     if way == "enter" { tab.press(way) } else { tab.click(way) }
     expect tab.is_visible("996 inside") and not tab.is_visible(carried_on)
-  }
-}
-
-test "the line is in view and clear of the button, even in the smallest windows" {
-  set_time_limit(2m)
-  tab = small_game()
-  for (width, height) in [(320, 256), (390, 360), (560, 256), (667, 375), (320, 640), (929, 513)] {
-    tab.resize(width, height)
-    _ = come_back_to(tab, 42, 10, 3600)
-    (line, button) = (tab.bounding_box(css(".news")), tab.bounding_box("Start the hunt"))
-    expect line.x >= 0.0 and line.y >= 0.0 and line.y + line.height <= F64(height)
-    expect line.y + line.height <= button.y or line.x + line.width <= button.x
   }
 }
 
@@ -318,7 +322,7 @@ test "a run that the browser refused plays on, whatever another tab has kept sin
   open_season(tab, "42")
   _ = win_nights(tab, 42, 1)
   tab.set_storage_full(false)
-  tab.store(:local, storage_key, stored_text(7, 5, 300))
+  tab.store(:local, each("runs/1", "runs"), stored_text(7, 5, 300))
   wait(1500ms)
   for _ in 0..2 { tab.press("space") }
   expect tab.is_visible("904 inside") and tab.is_visible("Strike")
@@ -351,11 +355,26 @@ test "while saves are refused, only the first of two tabs that show a run can pl
   expect shown(second) == the_feint and second.is_visible(overtaken)
 }
 
+test "a run that an earlier version kept opens, is given its own key, and is good for one try" {
+  set_time_limit(2m)
+  tab = small_game()
+  tab.store(:local, "runs", stored_text(42, 3, 1026))
+  tab.reload()
+  expect shown(tab) == "Season 42 Night 3 of 10, 3 snakes, 1026 in all"
+    and tab.is_visible(carried_on)
+  expect all_stored(tab)
+    == [`runs {"runs":[]}`, "runs/1 {stored_text(42, 3, 1026)}", `runs/witness {"runs":[]}`]
+  tab.press("space")
+  expect tab.is_visible("996 inside")
+  tab.reload()
+  expect shown(tab) == the_feint
+}
+
 test "two runs that an earlier version kept outlast saves that are refused later" {
   set_time_limit(2m)
   tab = small_game()
   runs = `{"runs":[{"season":42,"night":2,"bats":934},{"season":7,"night":5,"bats":300}]}`
-  tab.store(:local, storage_key, runs)
+  tab.store(:local, "runs", runs)
   tab.reload()
   tab.set_storage_full(true)
   expect shown(tab) == "Season 7 Night 5 of 10, 3 snakes, 300 in all"
