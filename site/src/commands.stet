@@ -24,10 +24,10 @@ pub var shows_help = false
 var listener = shortcuts.Listener()
 
 pub fn hear_key(event: KeyEvent) {
-  if not event.repeat and @listener.press(event, @all) is some(tool) { run(tool) }
+  if not event.repeat and @listener.press(event, @all) is some(tool) { use_tool(tool) }
 }
 
-pub fn run(tool: Tool) {
+pub fn use_tool(tool: Tool) {
   // The focus goes back to the one button, so that the next Space strikes.
   Window.focus("the-button")
   match tool {

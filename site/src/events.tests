@@ -4,7 +4,7 @@ test "the first night's demonstration is a feint, two catches and a win, each re
   var demonstration = session.watch(:night(0)), heard = List<Event>()
   for _ in 0..70 {
     before = counts_of(demonstration.hunt)
-    demonstration.run(0.1)
+    demonstration.pass_time(0.1)
     heard.append(between(before, counts_of(demonstration.hunt)))
   }
 
@@ -15,7 +15,7 @@ test "a night with no strikes has one event, which is its loss" {
   var night = session.play(:night(6)), heard = List<Event>()
   for _ in 0..450 {
     before = counts_of(night.hunt)
-    night.run(0.1)
+    night.pass_time(0.1)
     heard.append(between(before, counts_of(night.hunt)))
   }
 

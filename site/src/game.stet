@@ -27,7 +27,7 @@ fn opening() -> Session {
   session.watch(if tab_run.held is some(entry) { :season(entry.run) } else { :night(0) })
 }
 
-pub fn run(seconds: F64) {
+pub fn pass_time(seconds: F64) {
   claim if old @current.phase == :paused { identical(@current, old @current) }
 
   // A frame never presses the button for the player, or starts a try for them.
@@ -36,17 +36,17 @@ pub fn run(seconds: F64) {
 
   was_playing = @current.phase == :playing
   before = events.counts_of(@current.hunt)
-  @current.run(seconds)
+  @current.pass_time(seconds)
 
   // A demonstration is silent, and sets no records.
   if not was_playing { return }
   if @current.hunt.outcome is some(:won(to_spare)) {
     match @current.venue {
       :night(index) => save_win(index, to_spare)
-      :season(played) => {
-        if played.after_win(to_spare) is some(next) { save_run(next) }
-        save_score(Score { season: played.season, nights: played.night, to_spare })
-        if played.night == season.last_night { sound.play(:finale) }
+      :season(run) => {
+        if run.after_win(to_spare) is some(next) { save_run(next) }
+        save_score(Score { season: run.season, nights: run.night, to_spare })
+        if run.night == season.last_night { sound.play(:finale) }
       }
     }
   }
@@ -70,8 +70,8 @@ fn save_win(index: NightIndex, to_spare: Int) {
 // Likewise, only the season's night that the player has just won can be offered as their best.
 fn save_score(earned: Score) {
   proved require @current.phase == :finished and @current.hunt.outcome == :won(earned.to_spare)
-  proved require @current.venue is :season(played)
-    and score.of(played, :won(earned.to_spare)) == earned
+  proved require @current.venue is :season(run)
+    and score.of(run, :won(earned.to_spare)) == earned
 
   @saved_best.change(it => {
     claim Best.add.calls.size == 1
@@ -84,9 +84,9 @@ fn save_score(earned: Score) {
 // Whether the player has just won the night before `next`, and earned its colony.
 spec fn is_earned(next: Run, by: Session) -> Bool {
   by.phase == :finished
-    and by.venue is :season(played)
+    and by.venue is :season(run)
     and by.hunt.outcome is some(:won(to_spare))
-    and (next.season, next.night, next.bats) == (played.season, played.night + 1, to_spare + 300)
+    and (next.season, next.night, next.bats) == (run.season, run.night + 1, to_spare + 300)
 }
 
 // And only the night that such a win leads to can be kept for another visit.
@@ -124,7 +124,7 @@ pub fn choose_new_season() {
 
 pub fn press() {
   claim Session.press.calls.size == 1
-  claim never uses Session.run
+  claim never uses Session.pass_time
 
   // A night that has been started isn't held for a second try.
   claim if @current.phase == :playing { tab_run.held is none and tab_run.news is none }

@@ -78,7 +78,7 @@ fn frames_to_press(run: Run) -> List<Int> {
       presses.push(frame)
     }
 
-    model.run(0.1)
+    model.pass_time(0.1)
     frame += 1
   }
 

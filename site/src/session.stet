@@ -192,7 +192,7 @@ spec fn Session.is_later_than(self, earlier: Session) -> Bool {
 }
 
 // Lets some real time go by.
-pub fn Session.run(edit self, seconds: F64) {
+pub fn Session.pass_time(edit self, seconds: F64) {
   // A paused hunt stands still.
   claim if old @phase == :paused { identical(self, old self) }
   claim @is_later_than(old self)

@@ -5,8 +5,8 @@ import ./rule_helpers { run_at }
 // The season that a press would open.
 const drawn = 77
 
-fn Session.run_for(edit self, seconds: Int, frames_per_second: Int = 60) {
-  for _ in 0..seconds * frames_per_second { @run(1.0 / F64(frames_per_second)) }
+fn Session.pass_seconds(edit self, seconds: Int, frames_per_second: Int = 60) {
+  for _ in 0..seconds * frames_per_second { @pass_time(1.0 / F64(frames_per_second)) }
 }
 
 // Plays as the coach says to, pressing once a cue has shown for some frames.
@@ -19,7 +19,7 @@ fn coached_session(index: NightIndex, frames_to_react: Int) -> Session {
       frames_cued = 0
     }
 
-    session.run(0.02)
+    session.pass_time(0.02)
   }
 
   session
@@ -35,20 +35,20 @@ test "there are no cues from the third night on" { expect coached_session(2, 0).
 
 test "a hunt runs at the same speed on every screen" {
   var session = play(:night(2))
-  session.run_for(2, frames_per_second: each(10, 30, 60, 144))
+  session.pass_seconds(2, frames_per_second: each(10, 30, 60, 144))
   expect (session.hunt.ticks - (75 + 120)).abs() <= 1
 }
 
 test "a stalled frame counts as a tenth of a second" {
   var session = play(:night(2))
-  session.run(30.0)
+  session.pass_time(30.0)
   expect session.hunt.ticks == 75 + 6
 }
 
 test "nothing moves in a pause, and the press that ends it isn't a strike" {
   var session = play(:night(0))
   session.pause()
-  session.run_for(1)
+  session.pass_seconds(1)
   session.press(drawn)
   expect session.phase == :playing and session.hunt.ticks == 75 and session.hunt.strikes == 0
 }
@@ -56,15 +56,15 @@ test "nothing moves in a pause, and the press that ends it isn't a strike" {
 test "each night's demonstration wins at par, and then starts over" {
   index = each(0..nights.all.size)
   var session = watch(:night(index))
-  while session.hunt.outcome is none { session.run(0.02) }
+  while session.hunt.outcome is none { session.pass_time(0.02) }
   expect session.hunt.outcome is some(:won(to_spare)) and to_spare >= nights.all[index].par
-  session.run_for(4)
+  session.pass_seconds(4)
   expect session.phase == :watching and session.hunt.colony.caught == 0
 }
 
 test "the player starts afresh, whatever the demonstration has caught" {
   var session = watch(:night(0))
-  while session.hunt.colony.caught == 0 { session.run(0.02) }
+  while session.hunt.colony.caught == 0 { session.pass_time(0.02) }
   session.press(drawn)
   expect session.phase == :playing and session.hunt.colony.caught == 0 and session.hunt.strikes == 0
 }
@@ -73,16 +73,16 @@ test "a late press doesn't skip the result, and a later one goes on to the next 
   var session = won_session()
   session.press(drawn)
   expect session.phase == :finished
-  session.run_for(2)
+  session.pass_seconds(2)
   session.press(drawn)
   expect session.phase == :watching and session.venue == :night(1)
 }
 
 test "a win on the seventh night leads to a season, with 900 bats" {
   var demonstration = watch(:night(nights.all.size - 1))
-  while demonstration.hunt.outcome is none { demonstration.run(0.02) }
+  while demonstration.hunt.outcome is none { demonstration.pass_time(0.02) }
   var session = Session { ..demonstration, phase: :finished }
-  session.run_for(2)
+  session.pass_seconds(2)
   expect session.hunt.outcome is some(:won(_)) and session.action() == :open_season
   session.press(drawn)
   expect session.phase == :watching and session.venue == :season(Run(77))
@@ -92,7 +92,7 @@ test "a win on the seventh night leads to a season, with 900 bats" {
 test "a lost night is tried again" {
   index = each(2, 6)
   var session = play(:night(index))
-  session.run_for(50)
+  session.pass_seconds(50)
   expect session.hunt.outcome == :lost
   session.press(drawn)
   expect session.phase == :playing and session.venue == :night(index)
@@ -100,14 +100,14 @@ test "a lost night is tried again" {
 
 test "whenever the coach says to bite, a strike catches" {
   var session = play(:night(0)), promises = 0
-  while session.cue() != :feint { session.run(0.02) }
+  while session.cue() != :feint { session.pass_time(0.02) }
   session.press(drawn)
   for _ in 0..400 {
-    session.run(0.01)
+    session.pass_time(0.01)
     if session.cue() != :bite { continue }
     var pressed = copy session
     pressed.press(drawn)
-    pressed.run_for(1)
+    pressed.pass_seconds(1)
     expect pressed.hunt.colony.caught == 1
     promises += 1
   }
@@ -120,7 +120,7 @@ fn night_at(number: Int, presses: [Int], now: Int) -> Session {
   var session = play(:night(number - 1))
   for tenth in 0..now {
     if presses.has(tenth) { session.press(drawn) }
-    session.run(0.1)
+    session.pass_time(0.1)
   }
 
   session
@@ -155,9 +155,9 @@ test "a feint and a quick follow-up feed Coral on the fourth night" {
 
 test "the arrow goes as soon as a strike would no longer bend the stream" {
   var session = night_at(3, [30], 38)
-  session.run(0.05)
+  session.pass_time(0.05)
   expect session.outlook.bend == :down
-  session.run(1.0 / 60.0)
+  session.pass_time(1.0 / 60.0)
   expect session.outlook.bend is none
 }
 
@@ -176,7 +176,7 @@ test "after any frame or press, the arrow is for the hunt as it stands" (seed: u
 
   for _ in 0..30 {
     expect session.outlook.bend == forecast.of(session.hunt).bend
-    if rng.below(10) == 0 { session.press(drawn) } else { session.run(0.1 * rng.float()) }
+    if rng.below(10) == 0 { session.press(drawn) } else { session.pass_time(0.1 * rng.float()) }
   }
 }
 
@@ -200,8 +200,8 @@ test "however frames and pauses fall, a session's hunt is the one that its press
         session.pause()
         is_paused = true
       }
-      :frame(milliseconds) => session.run(F64(milliseconds) / 1000.0)
-      :second => session.run_for(1, frames_per_second: 10)
+      :frame(milliseconds) => session.pass_time(F64(milliseconds) / 1000.0)
+      :second => session.pass_seconds(1, frames_per_second: 10)
     }
 
     // Slowed time is still at least 24 ticks a second.
@@ -235,10 +235,10 @@ test replay {
 fn Session.win(edit self) {
   while @phase == :playing {
     if @planned_strikes.get(@hunt.strikes) == @hunt.ticks { @press(drawn) }
-    @run(0.01)
+    @pass_time(0.01)
   }
 
-  @run_for(2, frames_per_second: 10)
+  @pass_seconds(2, frames_per_second: 10)
 }
 
 fn Session.counts(self) -> (Int, Int, Int) {
@@ -268,12 +268,12 @@ test "neither a result that's left showing nor a demonstration costs the player 
   var session = play(:season(Run(42)))
   session.win()
   to_spare = if session.hunt.outcome is some(:won(left)) { left } else { panic("it was lost") }
-  session.run_for(10, frames_per_second: 10)
+  session.pass_seconds(10, frames_per_second: 10)
   expect session.hunt.colony.inside < to_spare - 200
   session.press(drawn)
   for _ in 0..2 {
-    while session.hunt.outcome is none { session.run(0.1) }
-    while session.hunt.outcome is not none { session.run(0.1) }
+    while session.hunt.outcome is none { session.pass_time(0.1) }
+    while session.hunt.outcome is not none { session.pass_time(0.1) }
   }
 
   session.press(drawn)
@@ -295,7 +295,7 @@ test "quick wins and slow ones lead to the same cave, and another season to anot
 
 test "a lost night ends the season, and the button then starts its first night at once" {
   var session = play(:season(run_at(42, 4, 0)))
-  session.run_for(25, frames_per_second: 10)
+  session.pass_seconds(25, frames_per_second: 10)
   expect session.hunt.outcome == :lost
   session.press(drawn)
   expect session.phase == :playing and session.venue == :season(Run(42))

@@ -76,7 +76,7 @@ fn animate(canvas: HTMLCanvasElement) {
     painter.prepare(game.current.hunt)
     painter.draw(game.current)
     now = await Window.next_frame()
-    game.run((now - last_frame) / 1000.0)
+    game.pass_time((now - last_frame) / 1000.0)
     last_frame = now
   }
 }

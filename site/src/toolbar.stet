@@ -54,7 +54,7 @@ view ToolButton(tool: Tool, icon: icons.Drawing, ...button) {
     aria-label={command.label}
     data-tip={command.label}
     data-tip-keys={command.keys.upper_ascii()}
-    on.click={commands.run(tool)}
+    on.click={commands.use_tool(tool)}
     ...
   >
     <Icon name={icon}/>
