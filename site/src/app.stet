@@ -14,7 +14,7 @@ import ./toolbar { Toolbar }
 // Nothing is saved but a win that the player has just earned, the run that it leaves waiting, and
 // the choice to mute.
 claim never uses Storage.set except [
-  game.save_win,
+  game.save_stars,
   game.save_score,
   run_list.save,
   run_list.erase,

@@ -1,23 +1,32 @@
-import ./session
+import ./rule_helpers { run_at }
 
-test "the first night's demonstration is a feint, two catches and a win, each reported once" {
-  var demonstration = session.watch(:night(0)), heard = List<Event>()
-  for _ in 0..70 {
-    before = counts_of(demonstration.hunt)
-    demonstration.pass_time(0.1)
-    heard.append(between(before, counts_of(demonstration.hunt)))
+// What happens in that many frames, at ten a second.
+fn heard_in(frames: Int, opened: Session) -> List<Event> {
+  var shown = copy opened, heard = List<Event>()
+  for _ in 0..frames {
+    before = counts_of(shown)
+    shown.pass_time(0.1)
+    heard.append(between(before, counts_of(shown)))
   }
 
-  expect heard == [:lunge, :miss, :lunge, :meal(1), :lunge, :meal(2), :win]
+  heard
+}
+
+test "the first night's demonstration is a feint, two catches and a win, each reported once" {
+  expect heard_in(70, session.watch(:night(0)))
+    == [:lunge, :miss, :lunge, :meal(1), :lunge, :meal(2), :win]
 }
 
 test "a night with no strikes has one event, which is its loss" {
-  var night = session.play(:night(6)), heard = List<Event>()
-  for _ in 0..450 {
-    before = counts_of(night.hunt)
-    night.pass_time(0.1)
-    heard.append(between(before, counts_of(night.hunt)))
-  }
+  expect heard_in(450, session.play(:night(6))) == [:loss]
+  expect heard_in(450, session.play(:season(run_at(7, 10, 0)))) == [:loss]
+}
 
-  expect heard == [:loss]
+test "a finale follows a season's tenth win, and not its ninth" {
+  endings = [9, 10].map(night => {
+    heard = heard_in(110, session.watch(:season(run_at(7, night, 0))))
+    heard.filter(event => event is :win | :finale)
+  })
+
+  expect endings[0] == [:win] and endings[1] == [:win, :finale]
 }

@@ -35,27 +35,30 @@ pub fn pass_time(seconds: F64) {
   claim never uses session.play
 
   was_playing = @current.phase == :playing
-  before = events.counts_of(@current.hunt)
+  before = events.counts_of(@current)
   @current.pass_time(seconds)
 
   // A demonstration is silent, and sets no records.
   if not was_playing { return }
-  if @current.hunt.outcome is some(:won(to_spare)) {
-    match @current.venue {
-      :night(index) => save_win(index, to_spare)
-      :season(run) => {
-        if run.after_win(to_spare) is some(next) { save_run(next) }
-        save_score(Score { season: run.season, nights: run.night, to_spare })
-        if run.night == season.last_night { sound.play(:finale) }
-      }
-    }
-  }
-
+  if @current.hunt.outcome is some(:won(to_spare)) { save_win(to_spare) }
   play_sounds_since(before)
 }
 
+// One of the seven nights earns stars. A season's night earns a score, and leaves its run waiting.
+fn save_win(to_spare: Int) {
+  proved require @current.phase == :finished and @current.hunt.outcome == :won(to_spare)
+
+  match @current.venue {
+    :night(index) => save_stars(index, to_spare)
+    :season(run) => {
+      if run.after_win(to_spare) is some(next) { save_run(next) }
+      save_score(Score { season: run.season, nights: run.night, to_spare })
+    }
+  }
+}
+
 // Only the hunt that the player has just won can be saved, with its own night and bats to spare.
-fn save_win(index: NightIndex, to_spare: Int) {
+fn save_stars(index: NightIndex, to_spare: Int) {
   proved require @current.phase == :finished and @current.venue == :night(index)
   proved require @current.hunt.outcome == :won(to_spare)
 
@@ -70,8 +73,7 @@ fn save_win(index: NightIndex, to_spare: Int) {
 // Likewise, only the season's night that the player has just won can be offered as their best.
 fn save_score(earned: Score) {
   proved require @current.phase == :finished and @current.hunt.outcome == :won(earned.to_spare)
-  proved require @current.venue is :season(run)
-    and score.of(run, :won(earned.to_spare)) == earned
+  proved require @current.venue is :season(run) and score.of(run, :won(earned.to_spare)) == earned
 
   @saved_best.change(it => {
     claim Best.add.calls.size == 1
@@ -122,6 +124,8 @@ pub fn choose_new_season() {
   choose_season(draw_season())
 }
 
+// Does what the big button offers. If that starts a night whose run has moved on in another tab,
+// the start is taken back before anything is drawn.
 pub fn press() {
   claim Session.press.calls.size == 1
   claim never uses Session.pass_time
@@ -129,15 +133,18 @@ pub fn press() {
   // A night that has been started isn't held for a second try.
   claim if @current.phase == :playing { tab_run.held is none and tab_run.news is none }
 
-  before = events.counts_of(@current.hunt)
+  before = events.counts_of(@current)
   @current.press(draw_season())
   play_sounds_since(before)
 
   // No night can be tried twice in one run, whether after a reload or in another tab.
-  if @current.phase == :playing and not tab_run.release() {
-    tab_run.catch_up()
-    @current = opening()
-  }
+  if @current.phase == :playing and not tab_run.release() { take_back_start() }
+}
+
+// Shows what a reload would, in place of the hunt that has just been started.
+fn take_back_start() {
+  tab_run.catch_up()
+  @current = opening()
 }
 
 fn draw_season() -> SeasonNumber {
@@ -148,7 +155,7 @@ fn draw_season() -> SeasonNumber {
 }
 
 fn play_sounds_since(before: Counts) {
-  for event in events.between(before, events.counts_of(@current.hunt)) { sound.play(event) }
+  for event in events.between(before, events.counts_of(@current)) { sound.play(event) }
 }
 
 pub fn pause() {
