@@ -7,6 +7,7 @@ import ./kept/run_list
 import ./kept/run_store
 import ./kept/tab_run
 import ./panel { Controls, Tally }
+import ./pressing
 import ./sound
 import ./stage { Stage }
 import ./toolbar { Toolbar }
@@ -30,6 +31,15 @@ claim never uses run_store.add except [tab_run.keep]
 claim never uses inbox.add except [run_store.add]
 claim never uses run_store.remove except [tab_run.release]
 
+// pressing.stet decides what's a press. Besides those, the pause tool resumes a hunt by one.
+claim never uses game.press except [
+  pressing.hear_key,
+  pressing.hear_down,
+  pressing.hear_click,
+  pressing.hear_click_on_button,
+  commands.use_tool,
+]
+
 // Every tone is scheduled in the one function that heeds that choice.
 claim never uses sound.start except [sound.play]
 
@@ -37,8 +47,8 @@ view Page() {
   <main
     class="dark"
     on.keydown={commands.hear_key(event)}
-    on.keydown.space.prevent={if not event.repeat { game.press() }}
-    on.keydown.enter.prevent={if not event.repeat { game.press() }}
+    on.keydown.space.prevent={pressing.hear_key(event)}
+    on.keydown.enter.prevent={pressing.hear_key(event)}
   >
     <Toolbar/>
     <Stage/>

@@ -79,8 +79,7 @@ fn state_of(hunt: Hunt, index: Int) -> Literal {
   }
 }
 
-// A click with no pointer behind it comes from the keyboard or a screen reader. The button is never
-// disabled, since it would lose the focus.
+// The button is never disabled, since it would lose the focus.
 view TheButton() {
   <button
     id="the-button"
@@ -88,7 +87,7 @@ view TheButton() {
     class.resting={is_resting(game.current)}
     autofocus
     on.pointerdown={pressing.hear_down(event)}
-    on.click={if event.click_count == 0 { game.press() } else { pressing.hear_click() }}
+    on.click={pressing.hear_click_on_button(event)}
   >
     {label(game.current)}
     <small aria-hidden="true">"Space, or tap the picture"</small>

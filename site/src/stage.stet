@@ -14,7 +14,7 @@ pub view Stage() {
   <div
     class="stage"
     role="presentation"
-    on.pointerdown={if is_inside(event) { pressing.hear_down(event) }}
+    on.pointerdown={pressing.hear_down_on_picture(event)}
     on.click={pressing.hear_click()}
   >
     <canvas
@@ -30,11 +30,6 @@ pub view Stage() {
       <Banner/>
     </div>
   </div>
-}
-
-// The picture is also given touches that are only near it.
-fn is_inside(event: PointerEvent) -> Bool {
-  0.0 <= event.x <= event.width and 0.0 <= event.y <= event.height
 }
 
 view Banner() {

@@ -3,12 +3,16 @@ import icons { Icon }
 import ./commands { Tool }
 import ./game
 import ./nights
+import ./pressing
 import ./season_picker { SeasonPicker }
 import ./sound
 import ./stars { Stars }
 
 pub view Toolbar() {
-  <header on.keydown.space={keep_for_button(event)} on.keydown.enter={keep_for_button(event)}>
+  <header
+    on.keydown.space={pressing.hear_key_in_toolbar(event)}
+    on.keydown.enter={pressing.hear_key_in_toolbar(event)}
+  >
     <h1>"Snakes " <i>"at the"</i> " Cave Mouth"</h1>
     <Nights/>
     <div class="seasons"><SeasonPicker/></div>
@@ -23,12 +27,6 @@ pub view Toolbar() {
       <ToolButton tool={:help} icon={icons.circle_question_mark}/>
     </div>
   </header>
-}
-
-// In the toolbar, Space and Enter press whichever button has the focus, and don't strike. If that
-// button has been disabled, the key comes to the header itself, and goes on to the game.
-fn keep_for_button(event: KeyEvent) {
-  if not event.target_is_self { event.stop_propagation() }
 }
 
 view Nights() {
