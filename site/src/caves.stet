@@ -3,7 +3,7 @@
 import random { Rng }
 import ./climate { Weather }
 import ./hunt { Cave }
-import ./plan { Plan, opening_tick }
+import ./plan { Plan, demonstration_opening_tick }
 import ./season { NightNumber, SeasonNumber, newcomers }
 import ./sketch { Chance, Sketch, pups_crossing, ticks_between_strikes, ticks_to }
 import ./snake { Species }
@@ -71,7 +71,7 @@ fn draw_opening(edit rng: Rng, weather: Weather, snakes: Int) -> Opening {
   loop {
     columns = draw_columns(edit rng, snakes)
     stream = weather.draw_stream(edit rng)
-    arrival = max(opening_tick, ticks_to(columns[0] + 60.0, stream.course(0)))
+    arrival = max(demonstration_opening_tick, ticks_to(columns[0] + 60.0, stream.course(0)))
     feint = arrival + rng.between(24, 120 - 15 * snakes)
     found = pups_crossing(columns[0], stream, newcomers).first_where(pup => {
       is_in_stream(pup.y, stream) and feint + 80 * snakes <= pup.tick <= last_strike

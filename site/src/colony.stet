@@ -1,8 +1,8 @@
 // All the bats. Only this file can move one from the cave to the air, the sky or a snake.
 import ./bat { Bat, Danger, neighbor_range }
 import ./sight { Sight }
-import ./stream { Stream }
-import ./world { Point }
+import ./stream { Stream, bats_per_second }
+import ./world { Point, ticks_per_second }
 
 const bats_per_pup = 36
 
@@ -53,6 +53,11 @@ pub fn Colony.release(edit self, stream: Stream) {
   @flying.push(@next_bat(stream))
   @inside -= 1
 }
+
+// The tick on which a bat comes out, if it has `number` bats ahead of it.
+pub fn leaves_at(number: Int) -> Int { number * ticks_per_second / bats_per_second }
+
+pub fn Colony.is_next_due(self, tick: Int) -> Bool { leaves_at(@size - @inside) <= tick }
 
 // Moves every bat in the air on by a tick. They all react to how things stood before any moved.
 pub fn Colony.fly(edit self, sight: Sight, dangers: [Danger]) {

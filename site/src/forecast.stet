@@ -21,7 +21,7 @@ pub fn of(hunt: Hunt) -> Forecast {
   var trial = copy hunt
   if not trial.strike() { return Forecast {} }
   while trial.snakes[index].stage == :lunging {
-    decreases ticks_to_bite(trial.snakes[index])
+    decreases ticks_left_in_lunge(trial.snakes[index])
 
     trial.advance()
   }
@@ -34,7 +34,7 @@ pub fn of(hunt: Hunt) -> Forecast {
   }
 }
 
-spec fn ticks_to_bite(snake: Snake) -> Int {
+spec fn ticks_left_in_lunge(snake: Snake) -> Int {
   if snake.stage == :lunging { max(15 - snake.ticks, 1) } else { 0 }
 }
 

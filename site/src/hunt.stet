@@ -3,8 +3,7 @@ import ./bat { Alarm, Bat, Danger }
 import ./colony { Colony }
 import ./sight { Sight }
 import ./snake { Perch, Snake, bite_radius }
-import ./stream { Stream, bats_per_second }
-import ./world { ticks_per_second }
+import ./stream { Stream }
 
 pub data Cave {
   perches: List<Perch>,
@@ -240,8 +239,7 @@ pub fn Hunt.advance(edit self) {
 fn Hunt.move_bats(edit self) {
   claim identical(@colony.flying, old @within_cave())
 
-  released = @colony.size - @colony.inside
-  if released * ticks_per_second < (@ticks + 1) * bats_per_second { @colony.release(@cave.stream) }
+  if @colony.is_next_due(@ticks) { @colony.release(@cave.stream) }
   @colony.fly(@cave.sight, dangers_of(@snakes))
   @colony.see_off()
 }

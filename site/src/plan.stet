@@ -4,7 +4,7 @@ import ./hunt { Cave, Hunt }
 import ./snake { Perch, bite_radius, lunge_ticks }
 
 // A demonstration opens on this tick, so a plan's strikes all come later.
-pub const opening_tick = 200
+pub const demonstration_opening_tick = 200
 
 // `strikes` are the ticks on which the button is pressed.
 pub data Plan { cave: Cave, strikes: List<Int> }
@@ -22,7 +22,10 @@ pub fn Plan.step(self, edit hunt: Hunt) {
 pub fn Plan.is_fair(self) -> Bool {
   claim if result { are_apart(@cave.perches) }
 
-  if not are_apart(@cave.perches) or @strikes.any(tick => tick <= opening_tick) { return false }
+  if not are_apart(@cave.perches) or @strikes.any(tick => tick <= demonstration_opening_tick) {
+    return false
+  }
+
   var hunt = Hunt(@cave), has_eaten_gold = false
   while hunt.outcome is none and hunt.colony.inside > 0 {
     is_biting = hunt.snakes.any(snake => snake.is_biting())

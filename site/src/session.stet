@@ -3,10 +3,13 @@ import ./forecast { Forecast }
 import ./hunt { Hunt }
 import ./instinct { Cue }
 import ./nights { NightIndex }
-import ./plan { opening_tick }
+import ./plan { demonstration_opening_tick }
 import ./season { Run, SeasonNumber }
 import ./venue { Venue }
 import ./world { ticks_per_second }
+
+// A player's hunt opens on this tick, which leaves a moment to see the first bats coming.
+const player_opening_tick = 75
 
 // The button is dead for this long after a hunt, so that a late press can't skip the result.
 const result_ticks = 60
@@ -54,15 +57,14 @@ pub fn watch(venue: Venue) -> Session {
   claim result.venue == venue and result.phase == :watching and result.hunt.is_untouched()
   claim result.is_arrow_current()
 
-  begin(venue, :watching, opening_tick)
+  begin(venue, :watching, demonstration_opening_tick)
 }
 
-// A player gets a moment to see the first bats coming.
 pub fn play(venue: Venue) -> Session {
   claim result.is_fresh_try(venue)
   claim result.is_arrow_current()
 
-  begin(venue, :playing, 75)
+  begin(venue, :playing, player_opening_tick)
 }
 
 fn begin(venue: Venue, phase: Phase, head_start_ticks: Int) -> Session {

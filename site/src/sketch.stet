@@ -1,14 +1,12 @@
 // A hunt whose snakes are hung as it goes along. A snake makes no difference to the bats until it
 // lunges, so its place can be chosen just before its first turn. Only one lunges at a time.
 import ./bat { Danger }
-import ./colony { Colony }
+import ./colony { Colony, leaves_at }
 import ./hunt { Cave }
 import ./plan { Plan }
-import ./snake { Perch, Snake, Species, bite_radius, lunge_ticks }
-import ./stream { Course, Stream, bats_per_second }
+import ./snake { Perch, Snake, Species, bite_radius, ticks_to_bite }
+import ./stream { Course, Stream }
 import ./world { Point, ticks_per_second }
-
-const ticks_to_bite = lunge_ticks + 1
 
 // A person needs this long from one press to the next.
 pub const ticks_between_strikes = 24
@@ -45,14 +43,11 @@ fn Sketch.wait_until(edit self, tick: Int) {
 }
 
 fn Sketch.advance(edit self, dangers: [Danger]) {
-  if @ticks == leaves_at(@colony.size - @colony.inside) { @colony.release(@plan.cave.stream) }
+  if @colony.is_next_due(@ticks) { @colony.release(@plan.cave.stream) }
   @colony.fly(@plan.cave.sight, dangers)
   @colony.see_off()
   @ticks += 1
 }
-
-// The tick on which a bat comes out, if it has `number` bats ahead of it.
-fn leaves_at(number: Int) -> Int { number * ticks_per_second / bats_per_second }
 
 // How long a bat takes to fly on to `x`.
 pub fn ticks_to(x: F64, course: Course) -> Int {

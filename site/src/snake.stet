@@ -6,6 +6,9 @@ pub const lunge_ticks = 14
 pub const lunge_length = 105.0
 pub const bite_radius = 27.0
 
+// From a press until the jaws have closed, which they do on the tick after the lunge's last.
+pub const ticks_to_bite = lunge_ticks + 1
+
 pub table Species | title: Str | skin: Literal | markings: Literal {
   jade            | "Jade"     | "#58d68d"     | "#17694a"
   coral           | "Coral"    | "#ff7a63"     | "#8c2230"
