@@ -1,6 +1,6 @@
 // A hunt whose snakes are hung as it goes along. A snake makes no difference to the bats until it
 // lunges, so its place can be chosen just before its first turn. Only one lunges at a time.
-import ./bat { Danger }
+import ./bat { Danger, swerve_ticks }
 import ./colony { Colony, leaves_at }
 import ./hunt { Cave }
 import ./plan { Plan }
@@ -10,6 +10,10 @@ import ./world { Point, ticks_per_second }
 
 // A person needs this long from one press to the next.
 pub const ticks_between_strikes = 24
+
+// A gold bat only counts as a meal with this much of its swerve to go at the bite. With less,
+// it's nearly back on its course, and about to turn calm.
+const least_swerve_left = 15
 
 // A strike on `tick`, by a snake whose ring is at the height `y`.
 pub data Chance { tick: Int, y: F64 }
@@ -60,7 +64,7 @@ pub fn ticks_to(x: F64, course: Course) -> Int {
 pub fn Sketch.meals_crossing(self, x: F64, with_pups: Bool) -> List<Chance> {
   @colony.flying.filter_map(bat => {
     wait = ticks_to(x, bat.course)
-    stays_gold = bat.alarm is some(alarm) and alarm.ticks + wait <= 135
+    stays_gold = bat.alarm is some(alarm) and alarm.ticks + wait <= swerve_ticks - least_swerve_left
     is_wanted = if bat.is_pup { with_pups } else { stays_gold }
     if wait < ticks_to_bite or not is_wanted { return none }
     var later = bat
