@@ -127,15 +127,12 @@ fn first_alarm(here: Point, sight: Sight, dangers: [Danger], cries: [Cry]) -> Al
 // This bat, one tick later.
 pub fn Bat.flown(self, sight: Sight, dangers: [Danger], cries: [Cry]) -> Bat {
   spec sees_danger = any danger in dangers { sight.reaches(@position(), danger.head) }
-  spec hears_cry = any cry in cries { @position().distance_to(cry.position) <= neighbor_range }
-  claim if result.is_startled() { @is_startled() or sees_danger or hears_cry }
-  claim if sees_danger and not @is_startled() { result.is_startled() }
+  spec hears_cry = any cry in cries { cry.carries_to(@position()) }
 
-  // A calm bat heeds a danger that it sees, or failing that, a cry that carries to it.
-  claim if @alarm is none and (any cry in cries { cry.carries_to(@position()) }) {
-    result.is_startled()
-  }
+  // A bat swerves only from a danger that it can see or an alarmed neighbor, and always from those.
+  claim if @alarm is none { result.is_startled() == (sees_danger or hears_cry) }
 
+  // It heeds the danger, or failing that, the cry.
   claim if @alarm is none and result.alarm is some(alarm) {
     alarm.ticks == 0
       and if sees_danger {

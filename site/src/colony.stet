@@ -28,7 +28,7 @@ pub fn Colony.is_gone(self) -> Bool {
   @inside == 0 and @flying.is_empty()
 }
 
-// The bat that comes out next.
+// The bat that comes out next, which is calm.
 pub fn Colony.next_bat(self, stream: Stream) -> Bat {
   claim not result.is_startled() and result.course.x == 30.0
 
@@ -41,12 +41,10 @@ pub fn Colony.next_bat(self, stream: Stream) -> Bat {
 // Lets the next bat out of the cave, if there is one.
 pub fn Colony.release(edit self, stream: Stream) {
   claim @size == old @size and @caught == old @caught and @escaped == old @escaped
-  claim @inside == max(old @inside - 1, 0)
-  claim every i in (old @flying.size)..@flying.size { not @flying[i].is_startled() }
   claim if old @inside == 0 {
     identical(self, old self)
   } else {
-    identical(@flying, old @flying + [old @next_bat(stream)])
+    @inside == old @inside - 1 and identical(@flying, old @flying + [old @next_bat(stream)])
   }
 
   if @inside == 0 { return }

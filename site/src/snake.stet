@@ -36,6 +36,7 @@ pub spec fn Snake.snaps_at(self, bat: Bat) -> Bool {
 
 // Each miss tires a snake, so that striking wildly costs more time than waiting does.
 pub fn Snake.climb_ticks(self) -> Int {
+  // A climb takes at least a second and a half.
   claim 90 <= result <= 270
   claim if @misses <= 1 { result == 90 } else { result > 90 }
 
@@ -50,18 +51,8 @@ pub proof fn climbs_never_shorten(fresh: Snake, tired: Snake) {
 
 // This snake, one tick later. `has_caught` says how its bite went, if it's biting.
 pub fn Snake.advanced(self, has_caught: Bool) -> Snake {
-  claim result.is_fed() == (@is_fed() or (@is_biting() and has_caught))
-
-  // A snake that has struck isn't ready again until it has climbed for a second and a half.
-  claim if result.stage == :ready {
-    @stage == :ready or (@stage == :climbing and @ticks + 1 >= 90)
-  }
-
-  // A lunge ends with its one bite, and never starts by itself.
-  claim if result.stage == :lunging { @stage == :lunging and not @is_biting() }
-  claim result.ticks == (if result.stage == @stage { @ticks + 1 } else { 0 })
-
-  // No snake gets stuck, or leaves a stage early.
+  // A lunge never starts by itself, and ends with its one bite. A snake that misses needs its whole
+  // climb, and a fed one stays fed.
   claim match @stage {
     :ready => result.stage == :ready
     :lunging if @ticks < 14 => result.stage == :lunging
@@ -71,6 +62,7 @@ pub fn Snake.advanced(self, has_caught: Bool) -> Snake {
     :fed => result.stage == :fed
   }
 
+  claim result.ticks == (if result.stage == @stage { @ticks + 1 } else { 0 })
   claim result.misses == @misses + (if @is_biting() and not has_caught { 1 } else { 0 })
   claim identical(result.perch, @perch)
 
