@@ -22,12 +22,13 @@ class QuietHandler(http.server.SimpleHTTPRequestHandler):
 class Tab:
     """A new Chromium's one tab, driven by the DevTools protocol over a pair of pipes."""
 
-    def __init__(self, profile, address):
+    def __init__(self, profile, address, pixel_ratio):
         self.address = address
         commands, self.commands = os.pipe()
         self.replies, replies = os.pipe()
         ends = [fcntl.fcntl(end, fcntl.F_DUPFD, 10) for end in (commands, replies)]
         flags = ["--headless", "--remote-debugging-pipe", f"--user-data-dir={profile}"]
+        flags.append(f"--force-device-scale-factor={pixel_ratio}")
         if os.geteuid() == 0:  # Chromium's own sandbox doesn't run as root.
             flags.append("--no-sandbox")
         self.process = subprocess.Popen(
@@ -110,13 +111,16 @@ class Tab:
 class InChromium(unittest.TestCase):
     """Each test has a browser of its own, with nothing stored."""
 
+    # The screen's own pixel ratio. If `resize` emulates another, a screenshot can move the pointer.
+    pixel_ratio = 1
+
     def setUp(self):
         handler = functools.partial(QuietHandler, directory=os.environ["SITE"])
         server = http.server.ThreadingHTTPServer(("127.0.0.1", 0), handler)
         self.addCleanup(server.server_close)
         profile = tempfile.mkdtemp()
         self.addCleanup(shutil.rmtree, profile, ignore_errors=True)
-        self.tab = Tab(profile, f"http://127.0.0.1:{server.server_port}/")
+        self.tab = Tab(profile, f"http://127.0.0.1:{server.server_port}/", self.pixel_ratio)
         self.addCleanup(self.tab.close)
         threading.Thread(target=server.serve_forever).start()
         self.addCleanup(server.shutdown)

@@ -36,9 +36,11 @@ RECORDS = {"best": [[1, 700], [3, 10]]}
 
 
 class InHighContrast(Player):
+    pixel_ratio = 2
+
     def setUp(self):
         super().setUp()
-        self.tab.resize(390, 760, 2)
+        self.tab.resize(390, 760, self.pixel_ratio)
 
     def ink(self, grounds, marks=""):
         """Measures the screen as it is, in the dark theme and then in the light."""
